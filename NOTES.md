@@ -1,0 +1,15 @@
+# Notes
+
+## Open questions about the spec
+- **Do splits and merges change places when the inputs are swapped?** The spec says that a swap exchanges missed and extra cuts, and keeps the other counts. But a split is made of extra cuts and a merge of missed ones, so here they change places too, as do precision and recall.
+- **Which pairing wins when several have the most matches and the least distance?** The spec doesn't say. Here it's the one with the most exact matches, and after that the one that leaves the later cut unpaired. Neither rule asks which input came first.
+- **What are "support" and "most disputed"?** The spec doesn't define them. Here a division supports a cut if it has one within the tolerance that isn't counted for another cut. A stretch is more disputed the more pairs of divisions disagree about the cuts in it.
+
+## Rules that must always hold
+1. No cut is paired twice, out of order, or with one that's beyond the tolerance.
+2. No other pairing has more matches, or as many with less total distance.
+3. Every cut is reported exactly once: as exact, as a near miss, or as missed or extra.
+4. It doesn't matter who goes first. Swapping the inputs exchanges missed and extra cuts, and keeps the other counts.
+5. A score is the exact ratio of the counts, and is never rounded.
+6. A consensus cut really has the support that was asked for, and nobody's cut is counted for two of them.
+7. The order in which divisions are listed doesn't change their consensus.
