@@ -1,4 +1,22 @@
 // Compares two divisions of the same list into consecutive pieces, and builds a consensus from
 // several.
+//
+// A cut's position is the number of items before it. So with items counted from 0, a cut at 3
+// starts a new piece with item 3.
 
 pub module
+
+part division
+
+// Why an input was refused.
+pub type Problem = negative_length(Int) | cut_outside(Int) | repeated_cut(Int)
+
+pub Problem is Shown {
+  fn text(self) -> Text {
+    match self {
+      :negative_length(length) => "a list can't have {length} items"
+      :cut_outside(cut) => "the cut at {cut} isn't between two items of the list"
+      :repeated_cut(cut) => "the cut at {cut} is given more than once"
+    }
+  }
+}

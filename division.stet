@@ -1,0 +1,49 @@
+part of cuts
+
+// A list of `length` items, cut into consecutive pieces. No piece is empty.
+pub type Division { pub readonly length: Int, pub readonly cuts: List<Int> }
+  claim @length >= 0
+  claim every cut in @cuts { 0 < cut < @length }
+  claim is_rising(@cuts)
+
+pub Division is Equal
+
+// The items from `start` up to, but not including, `end`.
+pub data Stretch { start: Int, end: Int }
+
+// Makes a division from cuts in any order.
+//
+// A cut at either end of the list is refused. Everyone would agree on it, which would inflate the
+// scores, and it often means that the caller's positions are off by one.
+pub fn Division.new(length: Int, cuts: [Int]) -> Division fails Problem {
+  claim succeeds == (length >= 0 and cuts.all(cut => 0 < cut < length) and is_rising(cuts.sorted()))
+  claim if succeeds { result.length == length and result.cuts == cuts.sorted() }
+
+  if length < 0 { fail :negative_length(length) }
+  if cuts.first_where(cut => cut <= 0 or cut >= length) is some(cut) { fail :cut_outside(cut) }
+
+  in_order = cuts.sorted()
+  for i in 1..in_order.size {
+    if in_order[i - 1] == in_order[i] { fail :repeated_cut(in_order[i]) }
+  }
+
+  Division { length, cuts: in_order }
+}
+
+// Returns the pieces in order. An empty list has none.
+pub fn Division.pieces(self) -> List<Stretch> {
+  var pieces = List<Stretch>(), start = 0
+  for cut in @cuts {
+    pieces.push(Stretch { start, end: cut })
+    start = cut
+  }
+
+  if @length > 0 { pieces.push(Stretch { start, end: @length }) }
+  pieces
+}
+
+spec fn is_rising(positions: [Int]) -> Bool {
+  every j in 0..positions.size {
+    every i in 0..j { positions[i] < positions[j] }
+  }
+}
