@@ -6,10 +6,17 @@
 
 pub module
 
-part division
+part division, comparison
+
+import ./pairing
 
 // Why an input was refused.
-pub type Problem = negative_length(Int) | cut_outside(Int) | repeated_cut(Int)
+pub type Problem =
+  | negative_length(Int)
+  | cut_outside(Int)
+  | repeated_cut(Int)
+  | negative_tolerance(Int)
+  | different_lengths(Int, Int)
 
 pub Problem is Shown {
   fn text(self) -> Text {
@@ -17,6 +24,8 @@ pub Problem is Shown {
       :negative_length(length) => "a list can't have {length} items"
       :cut_outside(cut) => "the cut at {cut} isn't between two items of the list"
       :repeated_cut(cut) => "the cut at {cut} is given more than once"
+      :negative_tolerance(tolerance) => "the tolerance can't be negative, but it's {tolerance}"
+      :different_lengths(one, other) => "one division is of {one} items, and another of {other}"
     }
   }
 }

@@ -1,0 +1,52 @@
+part of cuts
+
+pub type Pair = pairing.Pair
+
+// How two divisions' cuts correspond. Every cut is in exactly one of the three lists, and each list
+// is in order.
+pub type Comparison {
+  pub readonly length: Int,
+  pub readonly pairs: List<Pair>,
+  // The first division's cuts that have no partner.
+  pub readonly missed: List<Int>,
+  // The second division's cuts that have no partner.
+  pub readonly extra: List<Int>,
+}
+
+pub Comparison is Equal
+
+// Pairs the cuts of two divisions in order. Partners are at most `tolerance` items apart. The
+// pairing has the most matches possible, then the least total distance, and then the most exact
+// matches.
+pub fn compare(first: Division, second: Division, tolerance: Int) -> Comparison fails Problem {
+  if tolerance < 0 { fail :negative_tolerance(tolerance) }
+  if first.length != second.length { fail :different_lengths(first.length, second.length) }
+
+  pairs = pairing.best_pairs(first.cuts, second.cuts, tolerance)
+  missed = without(first.cuts, pairs.map(pair => pair.first))
+  extra = without(second.cuts, pairs.map(pair => pair.second))
+  Comparison { length: first.length, pairs, missed, extra }
+}
+
+// Returns the cuts that aren't in `paired`, which has some of them in the same order.
+fn without(cuts: [Int], paired: [Int]) -> List<Int> {
+  var rest = List<Int>(), next = 0
+  for cut in cuts {
+    if next < paired.size and paired[next] == cut { next += 1 } else { rest.push(cut) }
+  }
+
+  rest
+}
+
+// Returns the positions where both divisions cut, and the two cuts are paired with each other.
+pub fn Comparison.exact(self) -> List<Int> {
+  @pairs.filter(pair => pair.first == pair.second).map(pair => pair.first)
+}
+
+// Returns the pairs whose cuts are apart, but within the tolerance.
+pub fn Comparison.near_misses(self) -> List<Pair> {
+  @pairs.filter(pair => pair.first != pair.second)
+}
+
+// Adds up the distances between partners, which may be too much for an Int.
+pub fn Comparison.total_distance(self) -> i128 { @pairs.sum(pair => i128(pair.distance())) }
