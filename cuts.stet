@@ -6,7 +6,7 @@
 
 pub module
 
-part division, comparison
+part division, comparison, differences
 
 import ./pairing
 
