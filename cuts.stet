@@ -6,7 +6,7 @@
 
 pub module
 
-part division, comparison, differences
+part division, comparison, differences, scores
 
 import ./pairing
 

@@ -1,0 +1,46 @@
+part of cuts
+
+// An exact score. It's kept in lowest terms, so `==` compares values.
+pub type Fraction { pub readonly numerator: Int, pub readonly denominator: Int }
+  where numerator >= 0 and denominator > 0
+
+pub Fraction is Equal
+
+pub Fraction is Shown {
+  fn text(self) -> Text { "{@numerator}/{@denominator}" }
+}
+
+pub fn Fraction.new(numerator: Int, denominator: Int) -> Fraction {
+  require numerator >= 0, denominator > 0
+
+  divisor = numerator.gcd(denominator)
+  Fraction { numerator: numerator / divisor, denominator: denominator / divisor }
+}
+
+pub fn Fraction.is_less_than(self, other: Fraction) -> Bool {
+  i128(@numerator) * other.denominator < i128(other.numerator) * @denominator
+}
+
+// Rounds the score, for display.
+pub fn Fraction.to_float(self) -> F64 { F64(@numerator) / F64(@denominator) }
+
+// Returns the share of the second division's cuts that have a partner, or none if it has no cuts.
+pub fn Comparison.precision(self) -> Fraction? { share(@pairs.size, @pairs.size + @extra.size) }
+
+// Returns the share of the first division's cuts that have a partner, or none if it has no cuts.
+pub fn Comparison.recall(self) -> Fraction? { share(@pairs.size, @pairs.size + @missed.size) }
+
+// Returns the share of both divisions' cuts that have a partner, which is also called the F1 score.
+pub fn Comparison.agreement(self) -> Fraction { @share_of_all_cuts(2 * @pairs.size) }
+
+// The same as `agreement`, but a near miss earns nothing.
+pub fn Comparison.exact_agreement(self) -> Fraction { @share_of_all_cuts(2 * @exact().size) }
+
+// Two divisions that both leave the list whole agree fully.
+fn Comparison.share_of_all_cuts(self, count: Int) -> Fraction {
+  share(count, 2 * @pairs.size + @missed.size + @extra.size) else Fraction(1, 1)
+}
+
+fn share(count: Int, total: Int) -> Fraction? {
+  if total == 0 { none } else { Fraction(count, total) }
+}
