@@ -1,0 +1,65 @@
+import ./samples { PieceSize, cuts_after, cuts_of_bits }
+
+// Lists each candidate's position with those of its votes.
+fn groups(divisions: [List<Int>], tolerance: Int) -> List<(Int, List<Int>)> {
+  candidates(divisions, tolerance)
+    .map(found => (found.position, found.votes.map(vote => vote.position)))
+}
+
+test "the position with the most support wins" {
+  expect groups([[9], [10], [11]], 1) == [(10, [9, 10, 11])]
+}
+
+test "cuts that are too far apart don't meet in the middle" {
+  expect groups([[9], [11]], 1) == [(9, [9]), (11, [11])]
+}
+
+test "a tie goes to the least distance, and then to the earlier position" {
+  expect groups([[9], [10], [10]], 1) == [(10, [9, 10, 10])]
+  expect groups([[10], [9]], 1) == [(9, [10, 9])]
+}
+
+test "a division votes once for a candidate, and its cut is counted once" {
+  expect groups([[9, 11], [10], [10]], 1) == [(10, [9, 10, 10]), (11, [11])]
+}
+
+// Works out every position's support again for each candidate that it takes.
+fn plain_candidates(divisions: [List<Int>], tolerance: Int) -> List<Candidate> {
+  var left = copy divisions, chosen = List<Candidate>()
+  loop {
+    options = left.flat_map(cuts => cuts).map(position => plain_votes(left, position, tolerance))
+    best = options.min_by(option => {
+      distance = option.votes.sum(vote => (vote.position - option.position).abs())
+      (-option.votes.size, distance, option.position)
+    }) else return chosen.sorted_by(candidate => candidate.position)
+
+    for vote in best.votes { left[vote.division].retain(cut => cut != vote.position) }
+    chosen.push(best)
+  }
+}
+
+fn plain_votes(left: [List<Int>], position: Int, tolerance: Int) -> Candidate {
+  var votes = List<Vote>()
+  for division, cuts in left {
+    close = cuts.filter(cut => (cut - position).abs() <= tolerance)
+    if close.min_by(cut => ((cut - position).abs(), cut)) is some(cut) {
+      votes.push(Vote { division, position: cut })
+    }
+  }
+
+  Candidate { position, votes }
+}
+
+test "any three divisions of 5 items agree with the plain version" {
+  tolerance = each(0, 1, 2, 4)
+  for bits in 0..1 << 12 {
+    divisions = List.filled_by(3, k => cuts_of_bits((bits >> (4 * k)) & 15))
+    expect candidates(divisions, tolerance) == plain_candidates(divisions, tolerance)
+  }
+}
+
+test "more and longer divisions agree with the plain version" (sizes: [List<PieceSize>; 5]) {
+  divisions = sizes.map(own => cuts_after(own))
+  tolerance = each(1, 3, 1000)
+  expect candidates(divisions, tolerance) == plain_candidates(divisions, tolerance)
+}
