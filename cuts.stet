@@ -6,9 +6,10 @@
 
 pub module
 
-part division, comparison, differences, scores
+part division, comparison, differences, scores, consensus
 
 import ./pairing
+import ./voting
 
 // Why an input was refused.
 pub type Problem =
@@ -17,6 +18,8 @@ pub type Problem =
   | repeated_cut(Int)
   | negative_tolerance(Int)
   | different_lengths(Int, Int)
+  | no_divisions
+  | support_out_of_range(Int)
 
 pub Problem is Shown {
   fn text(self) -> Text {
@@ -26,6 +29,9 @@ pub Problem is Shown {
       :repeated_cut(cut) => "the cut at {cut} is given more than once"
       :negative_tolerance(tolerance) => "the tolerance can't be negative, but it's {tolerance}"
       :different_lengths(one, other) => "one division is of {one} items, and another of {other}"
+      :no_divisions => "a consensus needs at least one division"
+      :support_out_of_range(support) =>
+        "min_support is {support}, but has to be from 1 to the number of divisions"
     }
   }
 }

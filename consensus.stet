@@ -1,0 +1,42 @@
+part of cuts
+
+pub type Candidate = voting.Candidate
+pub type Vote = voting.Vote
+
+// What several divisions of one list agree on.
+pub type Consensus {
+  pub readonly length: Int,
+  pub readonly division_count: Int,
+  pub readonly tolerance: Int,
+  pub readonly min_support: Int,
+  // In order of position, with those that have too little support. Every cut of every division is a
+  // vote for exactly one of them.
+  pub readonly candidates: List<Candidate>,
+}
+
+pub Consensus is Equal
+
+// Finds the cuts that at least `min_support` of the divisions support. A division supports a
+// position if it has a cut within `tolerance` of it, which isn't counted for a stronger candidate.
+pub fn consensus(divisions: [Division], tolerance: Int, min_support: Int) -> Consensus
+    fails Problem {
+  length = divisions.first()?.length else fail :no_divisions
+  if tolerance < 0 { fail :negative_tolerance(tolerance) }
+  if min_support < 1 or min_support > divisions.size { fail :support_out_of_range(min_support) }
+  if divisions.first_where(division => division.length != length) is some(other) {
+    fail :different_lengths(length, other.length)
+  }
+
+  candidates = voting.candidates(divisions.map(division => division.cuts), tolerance)
+  Consensus { length, division_count: divisions.size, tolerance, min_support, candidates }
+}
+
+// Returns the candidates that have enough support.
+pub fn Consensus.accepted(self) -> List<Candidate> {
+  @candidates.filter(candidate => candidate.support() >= @min_support)
+}
+
+// Returns the accepted cuts as a division, which can be compared with any other.
+pub fn Consensus.division(self) -> Division {
+  Division { length: @length, cuts: @accepted().map(candidate => candidate.position) }
+}

@@ -1,0 +1,82 @@
+import ./samples { PieceSize, divisions_after }
+
+fn three_readers() -> List<Division> fails Problem {
+  [Division(60, [10, 20, 40]), Division(60, [11, 30, 40]), Division(60, [12, 21, 40, 50])]
+}
+
+test "a cut is accepted if enough divisions support it" {
+  expect consensus(three_readers(), 1, 3).division() == Division(60, [11, 40])
+  expect consensus(three_readers(), 1, 2).division() == Division(60, [11, 20, 40])
+  expect consensus(three_readers(), 1, 1).division() == Division(60, [11, 20, 30, 40, 50])
+  expect consensus(three_readers(), 0, 2).division() == Division(60, [40])
+}
+
+test "an accepted cut says who supports it" {
+  expect consensus(three_readers(), 1, 2).accepted()[1].votes
+    == [Vote { division: 0, position: 20 }, Vote { division: 2, position: 21 }]
+}
+
+test "the strongest candidate is taken first, even if two weaker ones would have been accepted" {
+  expect consensus([Division(5, [1, 2]), Division(5, [2, 3])], 1, 2).division().cuts == [2]
+}
+
+expect consensus([], 1, 1) fails :no_divisions
+expect consensus(three_readers(), -1, 2) fails :negative_tolerance(-1)
+expect consensus(three_readers(), 1, 0) fails :support_out_of_range(0)
+expect consensus(three_readers(), 1, 4) fails :support_out_of_range(4)
+expect consensus(three_readers() + [Division(61, [])], 1, 2) fails :different_lengths(60, 61)
+
+test "the largest positions and tolerance don't overflow" {
+  top = Int.max_value()
+  divisions = [1, 1, top - 1, top - 1, top - 1].map(cut => Division(top, [cut]))
+  expect consensus(divisions, top, 5).division().cuts == [top - 1]
+}
+
+test "copies of one division agree on it" (sizes: List<PieceSize>, tolerance: u8) {
+  copies = divisions_after([sizes, sizes, sizes])
+  expect consensus(copies, tolerance, 3).division() == copies[0]
+}
+
+test "every cut is one vote, for a candidate within the tolerance" (sizes: [List<PieceSize>; 4]) {
+  divisions = divisions_after(sizes)
+  found = consensus(divisions, each(0, 1, 3), 2)
+  votes = found.candidates.flat_map(candidate => candidate.votes)
+  for index, division in divisions {
+    own = votes.filter(vote => vote.division == index).map(vote => vote.position)
+    expect own.sorted() == division.cuts
+  }
+
+  for candidate in found.candidates {
+    expect Set.of(candidate.votes.map(vote => vote.division)).size == candidate.support()
+    expect candidate.votes.all(
+      vote => (vote.position - candidate.position).abs() <= found.tolerance
+    )
+  }
+}
+
+test "a cut that everyone makes is accepted, and no rejected one could be" (
+  sizes: [List<PieceSize>; 4],
+) {
+  divisions = divisions_after(sizes)
+  found = consensus(divisions, each(0, 1, 3), each(2, 3, 4))
+  agreed = found.division().cuts
+  for cut in divisions[0].cuts {
+    if divisions.all(division => division.cuts.has(cut)) { expect agreed.has(cut) }
+  }
+
+  rejected = found.candidates.filter(candidate => not agreed.has(candidate.position))
+  unused = rejected.flat_map(candidate => candidate.votes)
+  for vote in unused {
+    close = unused.filter(other => (other.position - vote.position).abs() <= found.tolerance)
+    expect Set.of(close.map(other => other.division)).size < found.min_support
+  }
+}
+
+test "the order of the divisions doesn't matter" (sizes: [List<PieceSize>; 4]) {
+  divisions = divisions_after(sizes)
+  order = each([1, 0, 2, 3], [1, 2, 3, 0])
+  tolerance = each(1, 3)
+  found = consensus(divisions, tolerance, 2)
+  reordered = consensus(order.map(index => divisions[index]), tolerance, 2)
+  expect reordered.division() == found.division()
+}
