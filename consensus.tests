@@ -79,4 +79,6 @@ test "the order of the divisions doesn't matter" (sizes: [List<PieceSize>; 4]) {
   found = consensus(divisions, tolerance, 2)
   reordered = consensus(order.map(index => divisions[index]), tolerance, 2)
   expect reordered.division() == found.division()
+  expect reordered.disputes().map(dispute => (dispute.stretch, dispute.disagreements))
+    == found.disputes().map(dispute => (dispute.stretch, dispute.disagreements))
 }

@@ -6,7 +6,7 @@
 
 pub module
 
-part division, comparison, differences, scores, consensus
+part division, comparison, differences, scores, consensus, disputes
 
 import ./pairing
 import ./voting
