@@ -1,0 +1,41 @@
+// Three people mark the scene changes in a transcript of 100 lines.
+import cuts { Division }
+
+const line_count = 100
+const tolerance = 1
+
+fn print_comparison(ann: Division, ben: Division) {
+  found = cuts.compare(ann, ben, tolerance)
+  Console.print(
+    "Ann and Ben agree on {found.agreement()} of their cuts, and exactly on {found.exact_agreement()}"
+  )
+  for cut in found.exact() { Console.print("  both cut at {cut}") }
+  for pair in found.near_misses() { Console.print("  Ann's {pair.first} is Ben's {pair.second}") }
+
+  for difference in found.differences() {
+    what = match difference.kind() {
+      :split => "splits it at {difference.extra}"
+      :merge => "merges across {difference.missed}"
+      :recut => "cuts at {difference.extra} in place of {difference.missed}"
+    }
+
+    Console.print("  in {difference.first.start}..{difference.first.end}, Ben {what}")
+  }
+}
+
+fn print_consensus(divisions: [Division]) {
+  agreed = cuts.consensus(divisions, tolerance, min_support: 2)
+  Console.print("At least two people cut at {agreed.division().cuts}")
+  for dispute in agreed.disputes().first_items(2) {
+    positions = dispute.candidates.map(candidate => candidate.position)
+    Console.print("  look again at {dispute.stretch.start}..{dispute.stretch.end}, for {positions}")
+  }
+}
+
+fn main() {
+  ann = Division(line_count, [12, 30, 45, 60, 80])
+  ben = Division(line_count, [12, 20, 31, 60, 83])
+  cara = Division(line_count, [13, 30, 45, 60, 86])
+  print_comparison(ann, ben)
+  print_consensus([ann, ben, cara])
+}
