@@ -41,9 +41,3 @@ pub fn Division.pieces(self) -> List<Stretch> {
   if @length > 0 { pieces.push(Stretch { start, end: @length }) }
   pieces
 }
-
-spec fn is_rising(positions: [Int]) -> Bool {
-  every j in 0..positions.size {
-    every i in 0..j { positions[i] < positions[j] }
-  }
-}

@@ -8,6 +8,10 @@
 //
 // Nothing here favors one of the two lists, which is why they can be swapped.
 
+part proofs/pairing
+
+import ./rules { Worth, apart, are_cuts, is_best_pairing, is_better, is_pairing, worth }
+
 // The positions of two cuts that mean the same thing, one from each division.
 pub data Pair { first: Int, second: Int }
 
@@ -21,12 +25,27 @@ data Merit { matches: Int = 0, distance: i128 = 0, exact: Int = 0 }
 data Best { merit: Merit = Merit {}, run_size: Int = 0 }
 
 pub fn best_pairs(a: [Int], b: [Int], tolerance: Int) -> List<Pair> {
+  proved require can_pair(a, b, tolerance)
+  claim result == plain_pairs(a, b, tolerance, a.size, b.size)
+  claim is_best_pairing(result, a, b, tolerance) by { plain_is_best(a, b, tolerance) }
+
   table = fill_table(a, b, tolerance)
 
   var pairs = List<Pair>(), i = a.size, j = b.size
   while i > 0 and j > 0 {
+    invariant at_gap(a, b, i, j)
+    invariant plain_pairs(a, b, tolerance, i, j) + pairs.reversed()
+      == plain_pairs(a, b, tolerance, a.size, b.size)
+
+    prove is_entry(table[i + j], a, b, tolerance, i, j)
     run_size = table[i + j].run_size
-    for k in 1..run_size + 1 { pairs.push(Pair { first: a[i - k], second: b[j - k] }) }
+    for k in 0..run_size {
+      invariant plain_pairs(a, b, tolerance, i - k, j - k) + pairs.reversed()
+        == plain_pairs(a, b, tolerance, a.size, b.size)
+
+      proof run_has(a, b, tolerance, i, j, run_size, k)
+      pairs.push(Pair { first: a[i - k - 1], second: b[j - k - 1] })
+    }
 
     if run_size > 0 {
       i -= run_size
@@ -44,8 +63,15 @@ pub fn best_pairs(a: [Int], b: [Int], tolerance: Int) -> List<Pair> {
 
 // The entry for the gap after a[..i] and b[..j] is at i + j, which no other gap shares.
 fn fill_table(a: [Int], b: [Int], tolerance: Int) -> List<Best> {
+  proved require can_pair(a, b, tolerance)
+  claim is_filled(result, a, b, tolerance, a.size, b.size, a.size + b.size + 1)
+
   var table = List.filled(a.size + b.size + 1, Best {}), i = 0, j = 0
   while i < a.size or j < b.size {
+    invariant at_gap(a, b, i, j)
+    invariant is_filled(table, a, b, tolerance, i, j, i + j + 1)
+
+    prove is_entry(table[i + j], a, b, tolerance, i, j)
     unpaired = Best { merit: table[i + j].merit }
 
     // Cuts at the same position are passed together.
@@ -54,10 +80,20 @@ fn fill_table(a: [Int], b: [Int], tolerance: Int) -> List<Best> {
     if is_a_next { i += 1 }
     if is_b_next { j += 1 }
 
+    prove at_gap(a, b, i, j)
+    prove is_filled(table, a, b, tolerance, i, j, i + j)
+    prove if pairs_last(a, b, tolerance, i, j) {
+      is_better(plain_worth(a, b, tolerance, i, j), unpaired.merit.as_worth())
+    } else {
+      plain_worth(a, b, tolerance, i, j) == unpaired.merit.as_worth()
+    }
+
     table[i + j] = match ending_with_run(a, b, tolerance, table, i, j) {
       some(paired) if paired.merit.beats(unpaired.merit) => paired
       else => unpaired
     }
+
+    prove is_entry(table[i + j], a, b, tolerance, i, j)
   }
 
   table
@@ -66,12 +102,33 @@ fn fill_table(a: [Int], b: [Int], tolerance: Int) -> List<Best> {
 // Pairs cuts backward from the gap at (i, j) until it comes to another gap, and adds what's best
 // there. Returns none if one of those cuts has no partner within the tolerance.
 fn ending_with_run(a: [Int], b: [Int], tolerance: Int, table: [Best], i: Int, j: Int) -> Best? {
+  proved require can_pair(a, b, tolerance), at_gap(a, b, i, j)
+  proved require is_filled(table, a, b, tolerance, i, j, i + j)
+  spec best = plain_worth(a, b, tolerance, i, j)
+
+  claim if result is some(entry) { not is_better(entry.merit.as_worth(), best) }
+  claim if pairs_last(a, b, tolerance, i, j) {
+    result is some(entry) and is_entry(entry, a, b, tolerance, i, j)
+  }
+
   var run = Merit {}
   for size in 1..min(i, j) + 1 {
+    invariant not is_better(
+      added(run, plain_worth(a, b, tolerance, i - size + 1, j - size + 1)),
+      best,
+    )
+    invariant if pairs_last(a, b, tolerance, i, j) {
+      is_run(a, b, tolerance, i, j, size)
+        and added(run, plain_worth(a, b, tolerance, i - size + 1, j - size + 1)) == best
+    }
+
+    proof no_choice_is_better(a, b, tolerance, i - size + 1, j - size + 1)
+    proof run_goes_on(a, b, tolerance, i - size + 1, j - size + 1)
     distance = (a[i - size] - b[j - size]).abs()
     if distance > tolerance { return none }
     run = run.plus(Merit { matches: 1, distance, exact: if distance == 0 { 1 } else { 0 } })
     if is_gap(a, b, i - size, j - size) {
+      prove is_entry(table[i + j - 2 * size], a, b, tolerance, i - size, j - size)
       return Best { merit: table[i + j - 2 * size].merit.plus(run), run_size: size }
     }
   }
