@@ -13,6 +13,11 @@ pub type Consensus {
   // vote for exactly one of them.
   pub readonly candidates: List<Candidate>,
 }
+  claim @length >= 0 and @tolerance >= 0
+  claim every candidate in @candidates { 0 < candidate.position < @length }
+  claim every j in 0..@candidates.size {
+    every i in 0..j { @candidates[i].position < @candidates[j].position }
+  }
 
 pub Consensus is Equal
 
@@ -20,6 +25,21 @@ pub Consensus is Equal
 // position if it has a cut within `tolerance` of it, which isn't counted for a stronger candidate.
 pub fn consensus(divisions: [Division], tolerance: Int, min_support: Int) -> Consensus
     fails Problem {
+  claim succeeds
+    == (tolerance >= 0
+      and 1 <= min_support <= divisions.size
+      and divisions.all(division => division.length == divisions[0].length))
+  claim if succeeds {
+    is_fair_count(result.candidates, divisions.map(division => division.cuts), tolerance)
+  }
+
+  claim if succeeds {
+    result.length == divisions[0].length
+      and result.division_count == divisions.size
+      and result.tolerance == tolerance
+      and result.min_support == min_support
+  }
+
   length = divisions.first()?.length else fail :no_divisions
   if tolerance < 0 { fail :negative_tolerance(tolerance) }
   if min_support < 1 or min_support > divisions.size { fail :support_out_of_range(min_support) }
@@ -38,5 +58,10 @@ pub fn Consensus.accepted(self) -> List<Candidate> {
 
 // Returns the accepted cuts as a division, which can be compared with any other.
 pub fn Consensus.division(self) -> Division {
+  claim result.length == @length
+  claim result.cuts == @candidates
+    .filter(candidate => candidate.votes.size >= @min_support)
+    .map(candidate => candidate.position)
+
   Division { length: @length, cuts: @accepted().map(candidate => candidate.position) }
 }

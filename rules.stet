@@ -1,5 +1,6 @@
 // The terms in which the claims are written. None of this is compiled, and it calls no code.
 import ./pairing { Pair }
+import ./voting { Candidate, Vote }
 
 pub spec fn is_rising(positions: [Int]) -> Bool {
   every j in 0..positions.size {
@@ -50,4 +51,51 @@ pub spec fn is_best_pairing(pairs: [Pair], a: [Int], b: [Int], tolerance: Int) -
   is_pairing(pairs, a, b, tolerance) and every other: List<Pair> {
     if is_pairing(other, a, b, tolerance) { not is_better(worth(other), worth(pairs)) }
   }
+}
+
+pub spec fn is_cut_of(vote: Vote, divisions: [List<Int>]) -> Bool {
+  0 <= vote.division < divisions.size and divisions[vote.division].has(vote.position)
+}
+
+// The votes are real cuts within the tolerance, and each is from a different division.
+pub spec fn has_fair_votes(candidate: Candidate, divisions: [List<Int>], tolerance: Int) -> Bool {
+  votes = candidate.votes
+  (every vote in votes {
+    is_cut_of(vote, divisions) and apart(vote.position, candidate.position) <= tolerance
+  })
+    and every j in 0..votes.size {
+      every i in 0..j { votes[i].division < votes[j].division }
+    }
+}
+
+pub spec fn is_someones_cut(candidate: Candidate) -> Bool {
+  any vote in candidate.votes { vote.position == candidate.position }
+}
+
+pub spec fn share_no_vote(one: Candidate, other: Candidate) -> Bool {
+  every vote in one.votes {
+    every other_vote in other.votes { vote != other_vote }
+  }
+}
+
+pub spec fn is_counted(candidates: [Candidate], division: Int, cut: Int) -> Bool {
+  any candidate in candidates {
+    any vote in candidate.votes { vote.division == division and vote.position == cut }
+  }
+}
+
+// Every cut is a vote for exactly one of the candidates, which are in order of position.
+pub spec fn is_fair_count(candidates: [Candidate], divisions: [List<Int>], tolerance: Int) -> Bool {
+  (every candidate in candidates {
+    has_fair_votes(candidate, divisions, tolerance) and is_someones_cut(candidate)
+  })
+    and (every j in 0..candidates.size {
+      every i in 0..j {
+        candidates[i].position < candidates[j].position
+          and share_no_vote(candidates[i], candidates[j])
+      }
+    })
+    and every division, cuts in divisions {
+      every cut in cuts { is_counted(candidates, division, cut) }
+    }
 }
