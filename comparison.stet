@@ -12,6 +12,10 @@ pub type Comparison {
   // The second division's cuts that have no partner.
   pub readonly extra: List<Int>,
 }
+  claim @length >= 0 and is_in_order(@pairs) and is_rising(@missed) and is_rising(@extra)
+  claim every pair in @pairs { 0 < pair.first < @length and 0 < pair.second < @length }
+  claim every cut in @missed { 0 < cut < @length and @pairs.all(pair => pair.first != cut) }
+  claim every cut in @extra { 0 < cut < @length and @pairs.all(pair => pair.second != cut) }
 
 pub Comparison is Equal
 
@@ -19,6 +23,20 @@ pub Comparison is Equal
 // pairing has the most matches possible, then the least total distance, and then the most exact
 // matches.
 pub fn compare(first: Division, second: Division, tolerance: Int) -> Comparison fails Problem {
+  claim succeeds == (tolerance >= 0 and first.length == second.length)
+  claim if succeeds {
+    result.length == first.length
+      and is_best_pairing(result.pairs, first.cuts, second.cuts, tolerance)
+  }
+
+  // No cut is lost, made up or reported twice.
+  claim if succeeds {
+    result.missed == first.cuts.filter(cut => result.pairs.all(pair => pair.first != cut))
+      and result.extra == second.cuts.filter(cut => result.pairs.all(pair => pair.second != cut))
+      and result.pairs.size + result.missed.size == first.cuts.size
+      and result.pairs.size + result.extra.size == second.cuts.size
+  }
+
   if tolerance < 0 { fail :negative_tolerance(tolerance) }
   if first.length != second.length { fail :different_lengths(first.length, second.length) }
 
@@ -30,8 +48,16 @@ pub fn compare(first: Division, second: Division, tolerance: Int) -> Comparison 
 
 // Returns the cuts that aren't in `paired`, which has some of them in the same order.
 fn without(cuts: [Int], paired: [Int]) -> List<Int> {
+  proved require is_rising(cuts), is_rising(paired), every cut in paired { cuts.has(cut) }
+  claim result == cuts.filter(cut => not paired.has(cut))
+  claim result.size + paired.size == cuts.size
+
   var rest = List<Int>(), next = 0
-  for cut in cuts {
+  for at, cut in cuts {
+    invariant 0 <= next <= paired.size and rest.size + next == at
+    invariant rest == cuts[..at].filter(done => not paired.has(done))
+    invariant every k in 0..paired.size { (k < next) == (at > 0 and paired[k] <= cuts[at - 1]) }
+
     if next < paired.size and paired[next] == cut { next += 1 } else { rest.push(cut) }
   }
 
@@ -49,4 +75,8 @@ pub fn Comparison.near_misses(self) -> List<Pair> {
 }
 
 // Adds up the distances between partners, which may be too much for an Int.
-pub fn Comparison.total_distance(self) -> i128 { @pairs.sum(pair => i128(pair.distance())) }
+pub fn Comparison.total_distance(self) -> i128 {
+  claim result == @pairs.sum(pair => apart(pair.first, pair.second))
+
+  @pairs.sum(pair => i128(pair.distance()))
+}

@@ -9,7 +9,7 @@ pub module
 part division, comparison, differences, scores, consensus, disputes
 
 import ./pairing
-import ./rules { is_fair_count, is_rising }
+import ./rules { apart, is_best_pairing, is_fair_count, is_in_order, is_rising }
 import ./voting
 
 // Why an input was refused.

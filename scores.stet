@@ -12,6 +12,7 @@ pub Fraction is Shown {
 
 pub fn Fraction.new(numerator: Int, denominator: Int) -> Fraction {
   require numerator >= 0, denominator > 0
+  claim result.is_ratio(numerator, denominator)
 
   divisor = numerator.gcd(denominator)
   Fraction { numerator: numerator / divisor, denominator: denominator / divisor }
@@ -25,16 +26,39 @@ pub fn Fraction.is_less_than(self, other: Fraction) -> Bool {
 pub fn Fraction.to_float(self) -> F64 { F64(@numerator) / F64(@denominator) }
 
 // Returns the share of the second division's cuts that have a partner, or none if it has no cuts.
-pub fn Comparison.precision(self) -> Fraction? { share(@pairs.size, @pairs.size + @extra.size) }
+pub fn Comparison.precision(self) -> Fraction? {
+  claim is_share(result, @pairs.size, @pairs.size + @extra.size)
+
+  share(@pairs.size, @pairs.size + @extra.size)
+}
 
 // Returns the share of the first division's cuts that have a partner, or none if it has no cuts.
-pub fn Comparison.recall(self) -> Fraction? { share(@pairs.size, @pairs.size + @missed.size) }
+pub fn Comparison.recall(self) -> Fraction? {
+  claim is_share(result, @pairs.size, @pairs.size + @missed.size)
+
+  share(@pairs.size, @pairs.size + @missed.size)
+}
 
 // Returns the share of both divisions' cuts that have a partner, which is also called the F1 score.
-pub fn Comparison.agreement(self) -> Fraction { @share_of_all_cuts(2 * @pairs.size) }
+pub fn Comparison.agreement(self) -> Fraction {
+  claim result.is_ratio(2 * @pairs.size, 2 * @pairs.size + @missed.size + @extra.size)
+  claim result.numerator <= result.denominator
+
+  // It's only perfect if nothing is missed or extra.
+  claim (result.numerator == result.denominator) == (@missed.is_empty() and @extra.is_empty())
+
+  @share_of_all_cuts(2 * @pairs.size)
+}
 
 // The same as `agreement`, but a near miss earns nothing.
-pub fn Comparison.exact_agreement(self) -> Fraction { @share_of_all_cuts(2 * @exact().size) }
+pub fn Comparison.exact_agreement(self) -> Fraction {
+  spec exact = @pairs.count(pair => pair.first == pair.second)
+
+  claim result.is_ratio(2 * exact, 2 * @pairs.size + @missed.size + @extra.size)
+  claim result.numerator <= result.denominator
+
+  @share_of_all_cuts(2 * @exact().size)
+}
 
 // Two divisions that both leave the list whole agree fully.
 fn Comparison.share_of_all_cuts(self, count: Int) -> Fraction {
@@ -43,4 +67,12 @@ fn Comparison.share_of_all_cuts(self, count: Int) -> Fraction {
 
 fn share(count: Int, total: Int) -> Fraction? {
   if total == 0 { none } else { Fraction(count, total) }
+}
+
+spec fn Fraction.is_ratio(self, count: Int, total: Int) -> Bool {
+  @numerator * total == count * @denominator
+}
+
+spec fn is_share(score: Fraction?, count: Int, total: Int) -> Bool {
+  if score is some(fraction) { total > 0 and fraction.is_ratio(count, total) } else { total == 0 }
 }
