@@ -29,6 +29,12 @@ pub fn compare(first: Division, second: Division, tolerance: Int) -> Comparison 
       and is_best_pairing(result.pairs, first.cuts, second.cuts, tolerance)
   }
 
+  // Ties are broken in one fixed way, on which proofs/swap.stet relies.
+  claim if succeeds {
+    result.pairs
+      == pairing.plain_pairs(first.cuts, second.cuts, tolerance, first.cuts.size, second.cuts.size)
+  }
+
   // No cut is lost, made up or reported twice.
   claim if succeeds {
     result.missed == first.cuts.filter(cut => result.pairs.all(pair => pair.first != cut))

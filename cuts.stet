@@ -6,10 +6,10 @@
 
 pub module
 
-part division, comparison, differences, scores, consensus, disputes
+part division, comparison, differences, scores, consensus, disputes, proofs/swap
 
 import ./pairing
-import ./rules { apart, is_best_pairing, is_fair_count, is_in_order, is_rising }
+import ./rules { apart, is_best_pairing, is_fair_count, is_in_order, is_mirror, is_rising }
 import ./voting
 
 // Why an input was refused.

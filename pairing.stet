@@ -10,7 +10,7 @@
 
 part proofs/pairing
 
-import ./rules { Worth, apart, are_cuts, is_best_pairing, is_better, is_pairing, worth }
+import ./rules { Worth, apart, are_cuts, is_best_pairing, is_better, is_mirror, is_pairing, worth }
 
 // The positions of two cuts that mean the same thing, one from each division.
 pub data Pair { first: Int, second: Int }

@@ -53,6 +53,13 @@ pub spec fn is_best_pairing(pairs: [Pair], a: [Int], b: [Int], tolerance: Int) -
   }
 }
 
+// Whether these are the same pairs, seen from the other side.
+pub spec fn is_mirror(pairs: [Pair], others: [Pair]) -> Bool {
+  pairs.size == others.size and every at, pair in pairs {
+    pair.first == others[at].second and pair.second == others[at].first
+  }
+}
+
 pub spec fn is_cut_of(vote: Vote, divisions: [List<Int>]) -> Bool {
   0 <= vote.division < divisions.size and divisions[vote.division].has(vote.position)
 }

@@ -149,6 +149,20 @@ proof fn plain_is_best(a: [Int], b: [Int], tolerance: Int) {
   }
 }
 
+pub proof fn plain_is_symmetric(a: [Int], b: [Int], tolerance: Int, i: Int, j: Int) {
+  require can_pair(a, b, tolerance), 0 <= i <= a.size, 0 <= j <= b.size
+  decreases i + j
+  claim plain_worth(a, b, tolerance, i, j) == plain_worth(b, a, tolerance, j, i)
+  claim is_mirror(plain_pairs(a, b, tolerance, i, j), plain_pairs(b, a, tolerance, j, i))
+
+  if i > 0 and j > 0 {
+    plain_is_symmetric(a, b, tolerance, i - 1, j)
+    plain_is_symmetric(a, b, tolerance, i, j - 1)
+    plain_is_symmetric(a, b, tolerance, i - 1, j - 1)
+    prove pairs_last(a, b, tolerance, i, j) == pairs_last(b, a, tolerance, j, i)
+  }
+}
+
 // What the table holds.
 
 spec fn at_gap(a: [Int], b: [Int], i: Int, j: Int) -> Bool {
