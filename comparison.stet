@@ -24,6 +24,7 @@ pub Comparison is Equal
 // matches.
 pub fn compare(first: Division, second: Division, tolerance: Int) -> Comparison fails Problem {
   claim succeeds == (tolerance >= 0 and first.length == second.length)
+  claim terminates
   claim if succeeds {
     result.length == first.length
       and is_best_pairing(result.pairs, first.cuts, second.cuts, tolerance)
