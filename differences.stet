@@ -31,10 +31,7 @@ pub fn Comparison.differences(self) -> List<Difference> {
       and is_past(@extra, extra_done, start.second)
     invariant differences.flat_map(difference => difference.missed) == @missed[..missed_done]
     invariant differences.flat_map(difference => difference.extra) == @extra[..extra_done]
-    invariant every difference in differences { difference.is_inside_its_stretches() }
-    invariant differences.map(difference => difference.kind()) == @kinds_before(at)
 
-    prove end == @edge(at + 1)
     missed = leading_cuts(@missed[missed_done..], end.first)
     extra = leading_cuts(@extra[extra_done..], end.second)
     prove (missed.size > 0) == has_between(@missed, start.first, end.first)

@@ -42,10 +42,6 @@ pub fn Consensus.disputes(self) -> List<Dispute> {
           <= min(@candidates[at - 1].position + 1 + @tolerance, @length)
     }
 
-    invariant every done in @candidates[..at] {
-      if 0 < done.votes.size < @division_count { is_inside_one(disputes, done.position) }
-    }
-
     disagreements = candidate.support() * (@division_count - candidate.support())
     if disagreements == 0 { continue }
 

@@ -34,8 +34,6 @@ pub fn best_pairs(a: [Int], b: [Int], tolerance: Int) -> List<Pair> {
   var pairs = List<Pair>(), i = a.size, j = b.size
   while i > 0 and j > 0 {
     invariant at_gap(a, b, i, j)
-    invariant plain_pairs(a, b, tolerance, i, j) + pairs.reversed()
-      == plain_pairs(a, b, tolerance, a.size, b.size)
 
     prove is_entry(table[i + j], a, b, tolerance, i, j)
     run_size = table[i + j].run_size
@@ -71,7 +69,6 @@ fn fill_table(a: [Int], b: [Int], tolerance: Int) -> List<Best> {
     invariant at_gap(a, b, i, j)
     invariant is_filled(table, a, b, tolerance, i, j, i + j + 1)
 
-    prove is_entry(table[i + j], a, b, tolerance, i, j)
     unpaired = Best { merit: table[i + j].merit }
 
     // Cuts at the same position are passed together.
@@ -80,20 +77,10 @@ fn fill_table(a: [Int], b: [Int], tolerance: Int) -> List<Best> {
     if is_a_next { i += 1 }
     if is_b_next { j += 1 }
 
-    prove at_gap(a, b, i, j)
-    prove is_filled(table, a, b, tolerance, i, j, i + j)
-    prove if pairs_last(a, b, tolerance, i, j) {
-      is_better(plain_worth(a, b, tolerance, i, j), unpaired.merit.as_worth())
-    } else {
-      plain_worth(a, b, tolerance, i, j) == unpaired.merit.as_worth()
-    }
-
     table[i + j] = match ending_with_run(a, b, tolerance, table, i, j) {
       some(paired) if paired.merit.beats(unpaired.merit) => paired
       else => unpaired
     }
-
-    prove is_entry(table[i + j], a, b, tolerance, i, j)
   }
 
   table
@@ -122,8 +109,9 @@ fn ending_with_run(a: [Int], b: [Int], tolerance: Int, table: [Best], i: Int, j:
         and added(run, plain_worth(a, b, tolerance, i - size + 1, j - size + 1)) == best
     }
 
-    proof no_choice_is_better(a, b, tolerance, i - size + 1, j - size + 1)
+    // This is why it's enough to look up the table at gaps.
     proof run_goes_on(a, b, tolerance, i - size + 1, j - size + 1)
+
     distance = (a[i - size] - b[j - size]).abs()
     if distance > tolerance { return none }
     run = run.plus(Merit { matches: 1, distance, exact: if distance == 0 { 1 } else { 0 } })

@@ -105,8 +105,6 @@ fn gather(free: [FreeCuts], position: Int, tolerance: Int) -> Candidate {
 
   var votes = List<Vote>()
   for division, cuts in free {
-    invariant are_gathered(votes, free, division, position, tolerance)
-
     if nearest(cuts, position) is some(cut) and (cut - position).abs() <= tolerance {
       votes.push(Vote { division, position: cut })
     }

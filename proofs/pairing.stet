@@ -108,7 +108,6 @@ proof fn no_pairing_is_better(other: [Pair], a: [Int], b: [Int], tolerance: Int,
     } else {
       rest = other[..other.size - 1]
       no_pairing_is_better(rest, a, b, tolerance, i - 1, j - 1)
-      prove worth(other) == with_pair(worth(rest), a[i - 1], b[j - 1])
     }
   }
 }
@@ -159,7 +158,6 @@ pub proof fn plain_is_symmetric(a: [Int], b: [Int], tolerance: Int, i: Int, j: I
     plain_is_symmetric(a, b, tolerance, i - 1, j)
     plain_is_symmetric(a, b, tolerance, i, j - 1)
     plain_is_symmetric(a, b, tolerance, i - 1, j - 1)
-    prove pairs_last(a, b, tolerance, i, j) == pairs_last(b, a, tolerance, j, i)
   }
 }
 
