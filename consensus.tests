@@ -82,3 +82,11 @@ test "the order of the divisions doesn't matter" (sizes: [List<PieceSize>; 4]) {
   expect reordered.disputes().map(dispute => (dispute.stretch, dispute.disagreements))
     == found.disputes().map(dispute => (dispute.stretch, dispute.disagreements))
 }
+
+test "a refusal says what was wrong" {
+  expect "{Problem.no_divisions}" == "a consensus needs at least one division"
+  expect "{Problem.negative_tolerance(-1)}" == "the tolerance can't be negative, but it's -1"
+  expect "{Problem.different_lengths(5, 6)}" == "one division is of 5 items, and another of 6"
+  expect "{Problem.support_out_of_range(4)}"
+    == "min_support is 4, but has to be from 1 to the number of divisions"
+}
