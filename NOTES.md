@@ -13,3 +13,11 @@
 5. A score is the exact ratio of the counts, and is never rounded.
 6. A consensus cut really has the support that was asked for, and nobody's cut is counted for two of them.
 7. The order in which divisions are listed doesn't change their consensus.
+
+## Other rules
+- A position where both divisions cut isn't always an exact match, since the most matches come first. With a tolerance of 1, [1, 2] and [2, 3] make two near misses.
+- Among consensus candidates with equal support, the one whose votes are the least total distance away is taken first, and then the earlier one.
+- If two of a division's cuts are equally near a candidate, the earlier one votes for it.
+- Two votes for one candidate may be up to twice the tolerance apart, since each is measured from the candidate.
+- A consensus can be of one or two divisions as well. `min_support` only decides which candidates are accepted, and changes neither them nor the disputes.
+- A dispute covers the tolerance plus one item on each side of its candidates. Disputes that share an item are joined, and those with equal disagreements are in the order of the list.
