@@ -73,11 +73,21 @@ fn without(cuts: [Int], paired: [Int]) -> List<Int> {
 
 // Returns the positions where both divisions cut, and the two cuts are paired with each other.
 pub fn Comparison.exact(self) -> List<Int> {
+  claim is_rising(result)
+  claim every cut: Int {
+    result.has(cut) == @pairs.has(Pair { first: cut, second: cut })
+  }
+
   @pairs.filter(pair => pair.first == pair.second).map(pair => pair.first)
 }
 
 // Returns the pairs whose cuts are apart, but within the tolerance.
 pub fn Comparison.near_misses(self) -> List<Pair> {
+  claim is_in_order(result)
+  claim every pair: Pair {
+    result.has(pair) == (@pairs.has(pair) and pair.first != pair.second)
+  }
+
   @pairs.filter(pair => pair.first != pair.second)
 }
 

@@ -15,7 +15,11 @@ import ./rules { Worth, apart, are_cuts, is_best_pairing, is_better, is_mirror, 
 // The positions of two cuts that mean the same thing, one from each division.
 pub data Pair { first: Int, second: Int }
 
-pub fn Pair.distance(self) -> Int { (@first - @second).abs() }
+pub fn Pair.distance(self) -> Int {
+  claim result == apart(@first, @second)
+
+  (@first - @second).abs()
+}
 
 // What a pairing is judged by. A sum of distances may not fit in an Int.
 data Merit { matches: Int = 0, distance: i128 = 0, exact: Int = 0 }
