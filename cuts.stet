@@ -7,7 +7,7 @@
 pub module
 
 part division, comparison, differences, scores, consensus, disputes
-part proofs/reports, proofs/swap
+part proofs/fractions, proofs/reports, proofs/swap
 
 import ./pairing
 import ./rules { apart, is_best_pairing, is_fair_count, is_in_order, is_mirror, is_rising }

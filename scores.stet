@@ -3,6 +3,7 @@ part of cuts
 // An exact score. It's kept in lowest terms, so `==` compares values.
 pub type Fraction { pub readonly numerator: Int, pub readonly denominator: Int }
   where numerator >= 0 and denominator > 0
+  claim share_no_factor(@numerator, @denominator)
 
 pub Fraction is Equal
 
@@ -15,10 +16,13 @@ pub fn Fraction.new(numerator: Int, denominator: Int) -> Fraction {
   claim result.is_ratio(numerator, denominator)
 
   divisor = numerator.gcd(denominator)
+  proof dividing_leaves_no_factor(numerator, denominator, divisor)
   Fraction { numerator: numerator / divisor, denominator: denominator / divisor }
 }
 
 pub fn Fraction.is_less_than(self, other: Fraction) -> Bool {
+  claim result == (@numerator * other.denominator < other.numerator * @denominator)
+
   i128(@numerator) * other.denominator < i128(other.numerator) * @denominator
 }
 
@@ -67,6 +71,12 @@ fn Comparison.share_of_all_cuts(self, count: Int) -> Fraction {
 
 fn share(count: Int, total: Int) -> Fraction? {
   if total == 0 { none } else { Fraction(count, total) }
+}
+
+spec fn share_no_factor(a: Int, b: Int) -> Bool {
+  every factor: Int {
+    if factor > 1 { a % factor != 0 or b % factor != 0 }
+  }
 }
 
 spec fn Fraction.is_ratio(self, count: Int, total: Int) -> Bool {

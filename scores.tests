@@ -29,3 +29,22 @@ test "making no cuts earns nothing against someone who made some" {
   expect found.precision() is none and found.recall() == Fraction(0, 1)
   expect found.agreement() == Fraction(0, 1) and found.exact_agreement() == Fraction(0, 1)
 }
+
+test "any two small fractions compare as their values do" {
+  for a in 0..13 {
+    for b in 1..13 {
+      for x in 0..13 {
+        for y in 1..13 {
+          expect (Fraction(a, b) == Fraction(x, y)) == (a * y == x * b)
+          expect Fraction(a, b).is_less_than(Fraction(x, y)) == (a * y < x * b)
+        }
+      }
+    }
+  }
+}
+
+test "a large common factor is taken out" (numerator: u16, denominator: u16, factor: u32) {
+  scale = Int(factor) + 1
+  expect Fraction(numerator * scale, (Int(denominator) + 1) * scale)
+    == Fraction(numerator, Int(denominator) + 1)
+}
