@@ -61,6 +61,10 @@ pub fn Comparison.exact_agreement(self) -> Fraction {
   claim result.is_ratio(2 * exact, 2 * @pairs.size + @missed.size + @extra.size)
   claim result.numerator <= result.denominator
 
+  // It's only perfect if every cut is exact. This also settles the score where nobody cut.
+  claim (result.numerator == result.denominator)
+    == (exact == @pairs.size and @missed.is_empty() and @extra.is_empty())
+
   @share_of_all_cuts(2 * @exact().size)
 }
 

@@ -1,3 +1,5 @@
+import ./samples { PieceSize, divisions_after }
+
 test "a fraction is in lowest terms" {
   expect Fraction(4, 6) == Fraction(2, 3)
   expect "{Fraction(4, 6)} {Fraction(0, 7)} {Fraction(7, 7)}" == "2/3 0/1 1/1"
@@ -47,4 +49,17 @@ test "a large common factor is taken out" (numerator: u16, denominator: u16, fac
   scale = Int(factor) + 1
   expect Fraction(numerator * scale, (Int(denominator) + 1) * scale)
     == Fraction(numerator, Int(denominator) + 1)
+}
+
+test "a swap keeps the agreement, and exchanges precision with recall" (
+  first: List<PieceSize>,
+  second: List<PieceSize>,
+) {
+  both = divisions_after([first, second])
+  tolerance = each(0, 1, 3)
+  found = compare(both[0], both[1], tolerance)
+  swapped = compare(both[1], both[0], tolerance)
+  expect swapped.agreement() == found.agreement()
+  expect swapped.exact_agreement() == found.exact_agreement()
+  expect swapped.precision() == found.recall() and swapped.recall() == found.precision()
 }

@@ -16,6 +16,35 @@ pub proof fn swapping_only_exchanges_the_sides(a: Division, b: Division, toleran
   }
 }
 
+pub proof fn swapping_keeps_the_scores(a: Division, b: Division, tolerance: Int) {
+  claim if compare(a, b, tolerance) returns forward and compare(b, a, tolerance) returns backward {
+    forward.agreement() == backward.agreement()
+      and forward.exact_agreement() == backward.exact_agreement()
+      and forward.precision() == backward.recall()
+      and forward.recall() == backward.precision()
+  }
+
+  if compare(a, b, tolerance) returns forward and compare(b, a, tolerance) returns backward {
+    pairing.plain_is_symmetric(a.cuts, b.cuts, tolerance, a.cuts.size, b.cuts.size)
+    prove are_swapped(forward, backward)
+    mirrors_are_worth_the_same(forward.pairs, backward.pairs)
+    prove forward.exact().size == forward.pairs.count(pair => pair.first == pair.second)
+    prove backward.exact().size == backward.pairs.count(pair => pair.first == pair.second)
+    prove forward.exact().size == backward.exact().size
+  }
+}
+
+pub proof fn swapping_keeps_the_matches(a: Division, b: Division, tolerance: Int) {
+  claim if compare(a, b, tolerance) returns forward and compare(b, a, tolerance) returns backward {
+    forward.exact() == backward.exact() and is_mirror(forward.near_misses(), backward.near_misses())
+  }
+
+  if compare(a, b, tolerance) returns forward and compare(b, a, tolerance) returns backward {
+    pairing.plain_is_symmetric(a.cuts, b.cuts, tolerance, a.cuts.size, b.cuts.size)
+    mirrors_match_alike(forward.pairs, backward.pairs)
+  }
+}
+
 spec fn are_swapped_counts(one: Counts, other: Counts) -> Bool {
   one == Counts {
     ..other,
@@ -39,6 +68,20 @@ proof fn mirrors_are_worth_the_same(pairs: [Pair], others: [Pair]) {
 
   if pairs.size > 0 {
     mirrors_are_worth_the_same(pairs[..pairs.size - 1], others[..pairs.size - 1])
+  }
+}
+
+proof fn mirrors_match_alike(pairs: [Pair], others: [Pair]) {
+  require is_mirror(pairs, others)
+  claim pairs.filter(pair => pair.first == pair.second)
+    == others.filter(pair => pair.first == pair.second)
+  claim is_mirror(
+    pairs.filter(pair => pair.first != pair.second),
+    others.filter(pair => pair.first != pair.second),
+  )
+
+  if pairs.size > 0 {
+    mirrors_match_alike(pairs[..pairs.size - 1], others[..pairs.size - 1])
   }
 }
 
