@@ -30,7 +30,11 @@ pub fn consensus(divisions: [Division], tolerance: Int, min_support: Int) -> Con
       and 1 <= min_support <= divisions.size
       and divisions.all(division => division.length == divisions[0].length))
   claim if succeeds {
-    is_fair_count(result.candidates, divisions.map(division => division.cuts), tolerance)
+    is_fair_count(result.candidates, cuts_of(divisions), tolerance)
+  }
+
+  claim if succeeds {
+    is_strongest_first(result.candidates, cuts_of(divisions), tolerance)
   }
 
   claim if succeeds {
@@ -65,3 +69,5 @@ pub fn Consensus.division(self) -> Division {
 
   Division { length: @length, cuts: @accepted().map(candidate => candidate.position) }
 }
+
+spec fn cuts_of(divisions: [Division]) -> [List<Int>] { divisions.map(division => division.cuts) }

@@ -11,6 +11,7 @@ part proofs/fractions, proofs/reports, proofs/swap
 
 import ./pairing
 import ./rules { apart, is_best_pairing, is_fair_count, is_in_order, is_mirror, is_rising }
+import ./turns { is_strongest_first }
 import ./voting
 
 // Why an input was refused.

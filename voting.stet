@@ -8,6 +8,10 @@ part proofs/voting
 
 import sorted { SortedMap }
 import ./rules { apart, has_fair_votes, is_counted, is_fair_count, is_someones_cut, share_no_vote }
+import ./turns {
+  Standing, after_turn, are_all_votes, has_vote, is_ahead, is_left, is_nearer, is_strongest,
+  is_strongest_first, is_whole_count, left_after, standing, took_turns, vote_from,
+}
 
 // One division's cut. `division` is an index into the divisions that were given.
 pub data Vote { division: Int, position: Int }
@@ -22,14 +26,19 @@ pub fn Candidate.support(self) -> Int { @votes.size }
 type FreeCuts = SortedMap<Int, ()>
 
 // The order in which candidates are taken. It doesn't depend on the order of the divisions.
-data Rank { support: Int, distance: i128, position: Int }
+data Rank { support: Size, distance: i128, position: Int }
 
 fn Candidate.rank(self) -> Rank {
+  claim result.support == @votes.size and result.position == @position
+  claim result.distance == distance_of(@votes, @position)
+
   distance = @votes.sum(vote => i128((vote.position - @position).abs()))
   Rank { support: @support(), distance, position: @position }
 }
 
 fn goes_before(a: Rank, b: Rank) -> Bool {
+  claim result == is_ahead(a.as_standing(), b.as_standing())
+
   (-a.support, a.distance, a.position) < (-b.support, b.distance, b.position)
 }
 
@@ -37,33 +46,87 @@ fn goes_before(a: Rank, b: Rank) -> Bool {
 pub fn candidates(divisions: [List<Int>], tolerance: Int) -> List<Candidate> {
   proved require tolerance >= 0
   claim is_fair_count(result, divisions, tolerance)
+  claim is_strongest_first(result, divisions, tolerance)
+
+  var chosen = take_turns(divisions, tolerance)
+  proof turns_are_fair(chosen, divisions, tolerance)
+  spec taken = chosen
+  chosen.sort_by(candidate => candidate.position)
+  prove is_permutation(chosen, taken) and is_whole_count(taken, divisions, tolerance)
+  chosen
+}
+
+// Returns the candidates in the order in which they're taken.
+fn take_turns(divisions: [List<Int>], tolerance: Int) -> List<Candidate> {
+  proved require tolerance >= 0
+  claim is_whole_count(result, divisions, tolerance)
 
   var free = divisions.map(cuts => all_free(cuts))
-  positions = Set.of(divisions.flat_map(cuts => cuts)).keys()
-  var queue = Heap.of(positions.map(at => gather(free, at, tolerance).rank()), goes_before)
+  prove holds(free, divisions)
+  var queue = first_queue(divisions, free, tolerance)
 
   // A rank only gets worse as cuts are used up. So if the first in the queue is still what it was,
   // it's the best of all, and the others needn't be brought up to date.
   var chosen = List<Candidate>()
   while queue.pop(goes_before) is some(queued) {
-    invariant are_left_of(free, divisions)
-    invariant are_queued(free, queue.items())
-    invariant are_used_up(chosen, free, divisions, tolerance)
-    invariant are_distinct(chosen)
-    invariant are_free_or_counted(free, chosen, divisions)
+    invariant took_turns(chosen, divisions, tolerance)
+    invariant holds(free, left_after(chosen, divisions, tolerance))
+    invariant is_heap(queue.items(), goes_before)
+    invariant are_queued(queue.items(), left_after(chosen, divisions, tolerance), tolerance)
 
-    if not free.any(cuts => cuts.has(queued.position)) { continue }
+    spec left = left_after(chosen, divisions, tolerance)
+    if not free.any(cuts => cuts.has(queued.position)) {
+      prove not is_left(left, queued.position)
+      continue
+    }
+
+    prove is_left(left, queued.position)
     candidate = gather(free, queued.position, tolerance)
-    if candidate.rank() == queued {
+    proof gathered_are_all(candidate.votes, free, left, queued.position, tolerance)
+    proof votes_make_standing(candidate.votes, left, queued.position, tolerance)
+    rank = candidate.rank()
+    prove rank.as_standing() == standing(left, queued.position, tolerance)
+    if rank == queued {
+      prove is_strongest(left, queued.position, tolerance)
+      spec before = free
       use_up(edit free, candidate.votes)
+      proof votes_leave(before, free, left, candidate, tolerance)
+      proof queue_outlasts_turn(queue.items(), left, queued.position, tolerance)
       chosen.push(candidate)
     } else {
-      queue.push(candidate.rank(), goes_before)
+      spec rest = queue.items()
+      queue.push(rank, goes_before)
+      prove queue.items().has(rank) and every other in rest { queue.items().has(other) }
+      prove are_queued(queue.items(), left, tolerance)
     }
   }
 
-  chosen.sort_by(candidate => candidate.position)
   chosen
+}
+
+// Ranks every position where someone cut.
+fn first_queue(divisions: [List<Int>], free: [FreeCuts], tolerance: Int) -> Heap<Rank> {
+  proved require holds(free, divisions), tolerance >= 0
+  claim is_heap(result.items(), goes_before) and are_queued(result.items(), divisions, tolerance)
+
+  positions = Set.of(divisions.flat_map(cuts => cuts)).keys()
+  prove every position: Int {
+    if is_left(divisions, position) { positions.has(position) }
+  }
+
+  ranks = positions.map(position => {
+    candidate = gather(free, position, tolerance)
+    proof gathered_are_all(candidate.votes, free, divisions, position, tolerance)
+    proof votes_make_standing(candidate.votes, divisions, position, tolerance)
+    candidate.rank()
+  })
+
+  prove every at, rank in ranks {
+    rank.as_standing() == standing(divisions, positions[at], tolerance)
+  }
+
+  prove are_queued(ranks, divisions, tolerance)
+  Heap.of(ranks, goes_before)
 }
 
 fn all_free(cuts: [Int]) -> FreeCuts {
@@ -76,22 +139,10 @@ fn all_free(cuts: [Int]) -> FreeCuts {
 
 fn use_up(edit free: [FreeCuts], votes: [Vote]) {
   proved require are_valid(free)
-  claim are_valid(free)
-  claim every division in 0..free.size {
-    every cut: Int {
-      free[division].has(cut)
-        == ((old free)[division].has(cut) and not has_vote(votes, division, cut))
-    }
-  }
+  claim are_without(free, old free, votes)
 
   for at, vote in votes {
-    invariant are_valid(free)
-    invariant every division in 0..free.size {
-      every cut: Int {
-        free[division].has(cut)
-          == ((old free)[division].has(cut) and not has_vote(votes[..at], division, cut))
-      }
-    }
+    invariant are_without(free, old free, votes[..at])
 
     _ = free[vote.division].remove(vote.position)
   }
@@ -105,6 +156,8 @@ fn gather(free: [FreeCuts], position: Int, tolerance: Int) -> Candidate {
 
   var votes = List<Vote>()
   for division, cuts in free {
+    invariant are_gathered(votes, free, division, position, tolerance)
+
     if nearest(cuts, position) is some(cut) and (cut - position).abs() <= tolerance {
       votes.push(Vote { division, position: cut })
     }
@@ -116,8 +169,11 @@ fn gather(free: [FreeCuts], position: Int, tolerance: Int) -> Candidate {
 // A tie goes to the earlier cut.
 fn nearest(cuts: FreeCuts, position: Int) -> Int? {
   proved require cuts.is_valid()
-  claim if result is some(cut) { cuts.has(cut) }
-  claim if cuts.has(position) { result == position }
+  claim if result is some(cut) {
+    is_nearest(cut, cuts, position)
+  } else {
+    every cut: Int { not cuts.has(cut) }
+  }
 
   var earlier = cuts.iter().at_most(position).descending()
   var later = cuts.iter().greater_than(position)

@@ -1,34 +1,24 @@
-// What stays true while the cuts are counted.
+// Why the queue takes the candidates in turn, and why that's a fair count.
 part of voting
-
-spec fn has_vote(votes: [Vote], division: Int, cut: Int) -> Bool {
-  any vote in votes { vote.division == division and vote.position == cut }
-}
 
 spec fn are_valid(free: [FreeCuts]) -> Bool {
   every cuts in free { cuts.is_valid() }
 }
 
-spec fn are_left_of(free: [FreeCuts], divisions: [List<Int>]) -> Bool {
-  are_valid(free) and free.size == divisions.size and every division, cuts in free {
-    every cut: Int {
-      if cuts.has(cut) { divisions[division].has(cut) }
-    }
+// Whether the maps have just these cuts.
+spec fn holds(free: [FreeCuts], left: [List<Int>]) -> Bool {
+  are_valid(free) and free.size == left.size and every division in 0..free.size {
+    every cut: Int { free[division].has(cut) == left[division].has(cut) }
   }
 }
 
-spec fn are_queued(free: [FreeCuts], queue: [Rank]) -> Bool {
-  every cuts in free {
-    every cut: Int {
-      if cuts.has(cut) {
-        any rank in queue { rank.position == cut }
-      }
-    }
+spec fn is_nearest(cut: Int, cuts: FreeCuts, position: Int) -> Bool {
+  cuts.has(cut) and every other: Int {
+    if cuts.has(other) { not is_nearer(other, cut, position) }
   }
 }
 
-// Whether these are the votes of the first `count` divisions. A cut at the position itself always
-// votes.
+// Whether these are the votes of the first `count` divisions.
 spec fn are_gathered(
   votes: [Vote],
   free: [FreeCuts],
@@ -39,30 +29,168 @@ spec fn are_gathered(
   0 <= count <= free.size
     and (every vote in votes {
       0 <= vote.division < count
-        and free[vote.division].has(vote.position)
+        and is_nearest(vote.position, free[vote.division], position)
         and apart(vote.position, position) <= tolerance
     })
     and (every j in 0..votes.size {
       every i in 0..j { votes[i].division < votes[j].division }
     })
     and every division in 0..count {
-      if free[division].has(position) { has_vote(votes, division, position) }
+      (any vote in votes { vote.division == division }) or every cut: Int {
+        if free[division].has(cut) { apart(cut, position) > tolerance }
+      }
     }
+}
+
+proof fn gathered_are_all(
+  votes: [Vote],
+  free: [FreeCuts],
+  left: [List<Int>],
+  position: Int,
+  tolerance: Int,
+) {
+  require holds(free, left), are_gathered(votes, free, free.size, position, tolerance)
+  claim are_all_votes(votes, left, position, tolerance)
+
+  prove every vote in votes {
+    vote_from(left[vote.division], position, tolerance) == vote.position
+  } by {
+    prove left[vote.division].has(vote.position)
+    if vote_from(left[vote.division], position, tolerance) is some(cut) {
+      prove free[vote.division].has(cut)
+    }
+  }
+
+  prove every division, cuts in left {
+    if vote_from(cuts, position, tolerance) is some(cut) { has_vote(votes, division, cut) }
+  } by {
+    if vote_from(cuts, position, tolerance) is some(cut) { prove free[division].has(cut) }
+  }
+}
+
+spec fn distance_of(votes: [Vote], position: Int) -> Int {
+  votes.sum(vote => apart(vote.position, position))
+}
+
+spec fn Rank.as_standing(self) -> Standing {
+  Standing { support: @support, distance: @distance, position: @position }
+}
+
+proof fn votes_make_standing(votes: [Vote], left: [List<Int>], position: Int, tolerance: Int) {
+  require are_all_votes(votes, left, position, tolerance)
+  decreases left.size
+  claim standing(left, position, tolerance)
+    == Standing { support: votes.size, distance: distance_of(votes, position), position }
+
+  if left.last() is some(cuts) {
+    earlier = left[..left.size - 1]
+    if vote_from(cuts, position, tolerance) is none {
+      votes_make_standing(votes, earlier, position, tolerance)
+    } else {
+      votes_make_standing(votes[..votes.size - 1], earlier, position, tolerance)
+    }
+  }
+}
+
+spec fn are_without(free: [FreeCuts], before: [FreeCuts], votes: [Vote]) -> Bool {
+  are_valid(free) and free.size == before.size and every division in 0..free.size {
+    every cut: Int {
+      free[division].has(cut) == (before[division].has(cut) and not has_vote(votes, division, cut))
+    }
+  }
+}
+
+proof fn votes_leave(
+  before: [FreeCuts],
+  free: [FreeCuts],
+  left: [List<Int>],
+  candidate: Candidate,
+  tolerance: Int,
+) {
+  require holds(before, left), are_without(free, before, candidate.votes)
+  require are_all_votes(candidate.votes, left, candidate.position, tolerance)
+  claim holds(free, after_turn(left, candidate.position, tolerance))
+
+  prove every division in 0..free.size {
+    every cut: Int {
+      has_vote(candidate.votes, division, cut)
+        == (vote_from(left[division], candidate.position, tolerance) == cut)
+    }
+  }
+}
+
+// Each cut that's left has a rank in the queue, which is at least as good as its true one.
+spec fn are_queued(queue: [Rank], left: [List<Int>], tolerance: Int) -> Bool {
+  every position: Int {
+    if is_left(left, position) { is_queued(queue, left, position, tolerance) }
+  }
+}
+
+spec fn is_queued(queue: [Rank], left: [List<Int>], position: Int, tolerance: Int) -> Bool {
+  any rank in queue {
+    rank.position == position
+      and not is_ahead(standing(left, position, tolerance), rank.as_standing())
+  }
+}
+
+proof fn queue_outlasts_turn(queue: [Rank], left: [List<Int>], taken: Int, tolerance: Int) {
+  require tolerance >= 0
+  require every position: Int {
+    if is_left(left, position) and position != taken { is_queued(queue, left, position, tolerance) }
+  }
+
+  spec after = after_turn(left, taken, tolerance)
+
+  claim are_queued(queue, after, tolerance)
+
+  prove every position: Int {
+    if is_left(after, position) { is_queued(queue, after, position, tolerance) }
+  } by {
+    prove is_left(left, position) and position != taken
+    no_turn_improves(left, taken, position, tolerance)
+  }
+}
+
+proof fn no_turn_improves(left: [List<Int>], taken: Int, position: Int, tolerance: Int) {
+  decreases left.size
+  claim not is_ahead(
+    standing(after_turn(left, taken, tolerance), position, tolerance),
+    standing(left, position, tolerance),
+  )
+
+  if left.size > 0 {
+    no_turn_improves(left[..left.size - 1], taken, position, tolerance)
+  }
+}
+
+proof fn turns_are_fair(taken: [Candidate], divisions: [List<Int>], tolerance: Int) {
+  require took_turns(taken, divisions, tolerance), tolerance >= 0
+  decreases taken.size
+
+  spec left = left_after(taken, divisions, tolerance)
+
+  claim are_used_up(taken, left, divisions, tolerance)
+  claim are_distinct(taken)
+  claim are_left_or_counted(left, taken, divisions)
+
+  if taken.size > 0 {
+    turns_are_fair(taken[..taken.size - 1], divisions, tolerance)
+  }
 }
 
 // Neither a chosen candidate's votes nor its position can be used again.
 spec fn are_used_up(
   chosen: [Candidate],
-  free: [FreeCuts],
+  left: [List<Int>],
   divisions: [List<Int>],
   tolerance: Int,
 ) -> Bool {
   every candidate in chosen {
     has_fair_votes(candidate, divisions, tolerance)
       and is_someones_cut(candidate)
-      and (every cuts in free { not cuts.has(candidate.position) })
+      and not is_left(left, candidate.position)
       and every vote in candidate.votes {
-        0 <= vote.division < free.size and not free[vote.division].has(vote.position)
+        0 <= vote.division < left.size and not left[vote.division].has(vote.position)
       }
   }
 }
@@ -75,8 +203,12 @@ spec fn are_distinct(chosen: [Candidate]) -> Bool {
   }
 }
 
-spec fn are_free_or_counted(free: [FreeCuts], chosen: [Candidate], divisions: [List<Int>]) -> Bool {
-  free.size == divisions.size and every division, cuts in divisions {
-    every cut in cuts { free[division].has(cut) or is_counted(chosen, division, cut) }
+spec fn are_left_or_counted(
+  left: [List<Int>],
+  chosen: [Candidate],
+  divisions: [List<Int>],
+) -> Bool {
+  left.size == divisions.size and every division, cuts in divisions {
+    every cut in cuts { left[division].has(cut) or is_counted(chosen, division, cut) }
   }
 }

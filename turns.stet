@@ -1,0 +1,114 @@
+// What a consensus has to be: candidates take turns, and the strongest goes first. These are terms
+// for claims, like those in rules.stet. `left` has the cuts of each division that are still unused.
+import ./rules { apart }
+import ./voting { Candidate, Vote }
+
+// The cut with which a division votes for a position. It's the nearest one within the tolerance, or
+// the earlier of two.
+pub spec fn vote_from(cuts: [Int], position: Int, tolerance: Int) -> Int? {
+  opaque
+
+  claim if result is some(cut) {
+    cuts.has(cut)
+      and apart(cut, position) <= tolerance
+      and every other in cuts { not is_nearer(other, cut, position) }
+  } else {
+    every cut in cuts { apart(cut, position) > tolerance }
+  }
+
+  last = cuts.last() else return none
+  earlier = vote_from(cuts[..cuts.size - 1], position, tolerance)
+  if apart(last, position) > tolerance { return earlier }
+  if earlier is some(cut) and is_nearer(cut, last, position) { cut } else { last }
+}
+
+pub spec fn is_nearer(one: Int, other: Int, position: Int) -> Bool {
+  apart(one, position) < apart(other, position)
+    or (apart(one, position) == apart(other, position) and one < other)
+}
+
+// How strong a position is: how many divisions would vote for it, and from how far away in all.
+pub spec data Standing { support: Int, distance: Int, position: Int }
+
+pub spec fn standing(left: [List<Int>], position: Int, tolerance: Int) -> Standing {
+  Standing {
+    support: left.count(cuts => vote_from(cuts, position, tolerance) is not none),
+    distance: left.sum(cuts => apart(vote_from(cuts, position, tolerance) else position, position)),
+    position,
+  }
+}
+
+pub spec fn is_ahead(one: Standing, other: Standing) -> Bool {
+  if one.support != other.support { return one.support > other.support }
+  if one.distance != other.distance { return one.distance < other.distance }
+  one.position < other.position
+}
+
+pub spec fn is_left(left: [List<Int>], position: Int) -> Bool {
+  any cuts in left { cuts.has(position) }
+}
+
+pub spec fn is_strongest(left: [List<Int>], position: Int, tolerance: Int) -> Bool {
+  is_left(left, position) and every other: Int {
+    if is_left(left, other) {
+      not is_ahead(standing(left, other, tolerance), standing(left, position, tolerance))
+    }
+  }
+}
+
+pub spec fn has_vote(votes: [Vote], division: Int, cut: Int) -> Bool {
+  any vote in votes { vote.division == division and vote.position == cut }
+}
+
+// Whether these are the votes of all the divisions that can vote for the position, in their order.
+pub spec fn are_all_votes(votes: [Vote], left: [List<Int>], position: Int, tolerance: Int) -> Bool {
+  (every vote in votes {
+    0 <= vote.division < left.size
+      and vote_from(left[vote.division], position, tolerance) == vote.position
+  })
+    and (every j in 0..votes.size {
+      every i in 0..j { votes[i].division < votes[j].division }
+    })
+    and every division, cuts in left {
+      if vote_from(cuts, position, tolerance) is some(cut) { has_vote(votes, division, cut) }
+    }
+}
+
+pub spec fn after_turn(left: [List<Int>], position: Int, tolerance: Int) -> [List<Int>] {
+  left.map(cuts => cuts.filter(cut => vote_from(cuts, position, tolerance) != cut))
+}
+
+pub spec fn left_after(taken: [Candidate], divisions: [List<Int>], tolerance: Int) -> [List<Int>] {
+  claim result.size == divisions.size and every division, cuts in result {
+    cuts.size <= divisions[division].size and every cut in cuts { divisions[division].has(cut) }
+  }
+
+  last = taken.last() else return divisions
+  after_turn(left_after(taken[..taken.size - 1], divisions, tolerance), last.position, tolerance)
+}
+
+// Whether each candidate was the strongest at its turn, and got all the votes that it could.
+pub spec fn took_turns(taken: [Candidate], divisions: [List<Int>], tolerance: Int) -> Bool {
+  last = taken.last() else return true
+  earlier = taken[..taken.size - 1]
+  left = left_after(earlier, divisions, tolerance)
+  took_turns(earlier, divisions, tolerance)
+    and is_strongest(left, last.position, tolerance)
+    and are_all_votes(last.votes, left, last.position, tolerance)
+}
+
+pub spec fn is_whole_count(taken: [Candidate], divisions: [List<Int>], tolerance: Int) -> Bool {
+  took_turns(taken, divisions, tolerance)
+    and every cut: Int { not is_left(left_after(taken, divisions, tolerance), cut) }
+}
+
+// Whether the candidates, in some order, took turns until no cut was left.
+pub spec fn is_strongest_first(
+  candidates: [Candidate],
+  divisions: [List<Int>],
+  tolerance: Int,
+) -> Bool {
+  any taken: List<Candidate> {
+    is_permutation(candidates, taken) and is_whole_count(taken, divisions, tolerance)
+  }
+}
