@@ -29,6 +29,7 @@ pub fn consensus(divisions: [Division], tolerance: Int, min_support: Int) -> Con
     == (tolerance >= 0
       and 1 <= min_support <= divisions.size
       and divisions.all(division => division.length == divisions[0].length))
+  claim terminates
   claim if succeeds {
     is_fair_count(result.candidates, cuts_of(divisions), tolerance)
   }

@@ -60,6 +60,7 @@ pub fn candidates(divisions: [List<Int>], tolerance: Int) -> List<Candidate> {
 fn take_turns(divisions: [List<Int>], tolerance: Int) -> List<Candidate> {
   proved require tolerance >= 0
   claim is_whole_count(result, divisions, tolerance)
+  claim terminates
 
   var free = divisions.map(cuts => all_free(cuts))
   prove holds(free, divisions)
@@ -73,6 +74,10 @@ fn take_turns(divisions: [List<Int>], tolerance: Int) -> List<Candidate> {
     invariant holds(free, left_after(chosen, divisions, tolerance))
     invariant is_heap(queue.items(), goes_before)
     invariant are_queued(queue.items(), left_after(chosen, divisions, tolerance), tolerance)
+    decreases (
+      queue.size,
+      stale_count(queue.items(), left_after(chosen, divisions, tolerance), tolerance),
+    )
 
     spec left = left_after(chosen, divisions, tolerance)
     if not free.any(cuts => cuts.has(queued.position)) {

@@ -133,6 +133,11 @@ spec fn is_queued(queue: [Rank], left: [List<Int>], position: Int, tolerance: In
   }
 }
 
+// How many ranks are out of date. Between two turns, each is only brought up to date once.
+spec fn stale_count(queue: [Rank], left: [List<Int>], tolerance: Int) -> Int {
+  queue.count(rank => rank.as_standing() != standing(left, rank.position, tolerance))
+}
+
 proof fn queue_outlasts_turn(queue: [Rank], left: [List<Int>], taken: Int, tolerance: Int) {
   require tolerance >= 0
   require every position: Int {
