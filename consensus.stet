@@ -58,6 +58,8 @@ pub fn consensus(divisions: [Division], tolerance: Int, min_support: Int) -> Con
 
 // Returns the candidates that have enough support.
 pub fn Consensus.accepted(self) -> List<Candidate> {
+  claim result == @candidates.filter(candidate => candidate.votes.size >= @min_support)
+
   @candidates.filter(candidate => candidate.support() >= @min_support)
 }
 

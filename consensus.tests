@@ -20,6 +20,11 @@ test "the strongest candidate is taken first, even if two weaker ones would have
   expect consensus([Division(5, [1, 2]), Division(5, [2, 3])], 1, 2).division().cuts == [2]
 }
 
+test "a well-supported cut can lose a vote to a stronger one, twice the tolerance away" {
+  divisions = [10, 10, 11, 12, 12, 12, 13, 13, 13].map(cut => Division(20, [cut]))
+  expect consensus(divisions, 1, 3).division().cuts == [12]
+}
+
 expect consensus([], 1, 1) fails :no_divisions
 expect consensus(three_readers(), -1, 2) fails :negative_tolerance(-1)
 expect consensus(three_readers(), 1, 0) fails :support_out_of_range(0)

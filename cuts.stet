@@ -7,11 +7,16 @@
 pub module
 
 part division, comparison, differences, scores, consensus, disputes
-part proofs/fractions, proofs/reports, proofs/swap
+part proofs/fractions, proofs/reports, proofs/support, proofs/swap
 
 import ./pairing
-import ./rules { apart, is_best_pairing, is_fair_count, is_in_order, is_mirror, is_rising }
-import ./turns { is_strongest_first }
+import ./rules {
+  apart, is_best_pairing, is_counted, is_fair_count, is_in_order, is_mirror, is_rising,
+}
+import ./turns {
+  after_turn, is_left, is_strongest_first, is_whole_count, left_after, standing, took_turns,
+  vote_from,
+}
 import ./voting
 
 // Why an input was refused.

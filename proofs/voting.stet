@@ -76,7 +76,7 @@ spec fn Rank.as_standing(self) -> Standing {
   Standing { support: @support, distance: @distance, position: @position }
 }
 
-proof fn votes_make_standing(votes: [Vote], left: [List<Int>], position: Int, tolerance: Int) {
+pub proof fn votes_make_standing(votes: [Vote], left: [List<Int>], position: Int, tolerance: Int) {
   require are_all_votes(votes, left, position, tolerance)
   decreases left.size
   claim standing(left, position, tolerance)
