@@ -15,6 +15,7 @@ pub type Consensus {
 }
   claim @length >= 0 and @tolerance >= 0
   claim every candidate in @candidates { 0 < candidate.position < @length }
+  claim every candidate in @candidates { 0 < candidate.votes.size <= @division_count }
   claim every j in 0..@candidates.size {
     every i in 0..j { @candidates[i].position < @candidates[j].position }
   }
@@ -53,6 +54,10 @@ pub fn consensus(divisions: [Division], tolerance: Int, min_support: Int) -> Con
   }
 
   candidates = voting.candidates(divisions.map(division => division.cuts), tolerance)
+  prove every candidate in candidates { candidate.votes.size <= divisions.size } by {
+    pigeonhole_in_range(candidate.votes, vote => vote.division, 0, divisions.size)
+  }
+
   Consensus { length, division_count: divisions.size, tolerance, min_support, candidates }
 }
 

@@ -16,45 +16,46 @@ pub data Dispute {
 pub fn Consensus.disputes(self) -> List<Dispute> {
   claim every j in 0..result.size {
     every i in 0..j {
-      result[i].disagreements >= result[j].disagreements and are_apart(result[i], result[j])
+      is_listed_before(result[i], result[j]) and are_apart(result[i], result[j])
     }
   }
 
   claim every dispute in result { 0 <= dispute.stretch.start < dispute.stretch.end <= @length }
 
+  // There's no dispute where everyone agrees, and each has the edges and the weight that it should.
+  claim every dispute in result {
+    dispute.disagreements > 0 and @is_dispute(dispute, @candidates)
+  }
+
   // Each contested cut lies inside a dispute.
   claim every candidate in @candidates {
-    if 0 < candidate.votes.size < @division_count { is_inside_one(result, candidate.position) }
+    if @is_contested(candidate) { is_inside_one(result, candidate.position) }
   }
 
   var disputes = List<Dispute>()
   for at, candidate in @candidates {
-    invariant every j in 0..disputes.size {
-      every i in 0..j { disputes[i].stretch.end <= disputes[j].stretch.start }
-    }
+    invariant @are_disputes_so_far(disputes, at)
 
-    invariant every dispute in disputes {
-      at > 0
-        and 0 <= dispute.stretch.start < @candidates[at - 1].position
-        and dispute.stretch.start <= max(@candidates[at - 1].position - 1 - @tolerance, 0)
-        and dispute.stretch.start
-          < dispute.stretch.end
-          <= min(@candidates[at - 1].position + 1 + @tolerance, @length)
-    }
-
+    spec before = disputes
     disagreements = candidate.support() * (@division_count - candidate.support())
-    if disagreements == 0 { continue }
+    if disagreements == 0 {
+      proof agreed_cut_changes_nothing(self, disputes, at)
+      continue
+    }
 
     stretch = @items_around(candidate.position)
     if edit disputes.last() is some(last) and stretch.start < last.stretch.end {
       last.stretch.end = stretch.end
       last.candidates.push(candidate)
       last.disagreements += disagreements
+      proof close_cut_joins_the_last(self, before, disputes, at)
     } else {
       disputes.push(Dispute { stretch, candidates: [candidate], disagreements })
+      proof far_cut_starts_another(self, before, disputes, at)
     }
   }
 
+  prove @candidates[..@candidates.size] == @candidates
   disputes.sort_by(dispute => -dispute.disagreements)
   disputes
 }
@@ -65,6 +66,34 @@ fn Consensus.items_around(self, cut: Int) -> Stretch {
     start: cut - 1 - min(@tolerance, cut - 1),
     end: cut + 1 + min(@tolerance, @length - cut - 1),
   }
+}
+
+spec fn Consensus.is_contested(self, candidate: Candidate) -> Bool {
+  0 < candidate.votes.size < @division_count
+}
+
+// Whether a cut at this position would be within the tolerance of a contested one of these.
+spec fn Consensus.is_in_doubt(self, position: Int, among: [Candidate]) -> Bool {
+  0 < position < @length and any candidate in among {
+    @is_contested(candidate) and apart(candidate.position, position) <= @tolerance
+  }
+}
+
+// A dispute is a run of positions that are in doubt, and goes on for as long as they do. It has
+// the contested candidates that lie in it, and counts each supporter against each of the others.
+spec fn Consensus.is_dispute(self, dispute: Dispute, among: [Candidate]) -> Bool {
+  Stretch { start, end } = dispute.stretch
+  (every position in start..=end { @is_in_doubt(position, among) == (start < position < end) })
+    and dispute.candidates
+      == among.filter(candidate => @is_contested(candidate) and start < candidate.position < end)
+    and dispute.disagreements == dispute.candidates.sum(
+      candidate => candidate.votes.size * (@division_count - candidate.votes.size)
+    )
+}
+
+spec fn is_listed_before(one: Dispute, other: Dispute) -> Bool {
+  one.disagreements > other.disagreements
+    or (one.disagreements == other.disagreements and one.stretch.start < other.stretch.start)
 }
 
 spec fn are_apart(one: Dispute, other: Dispute) -> Bool {
