@@ -1,4 +1,5 @@
-import ./samples { PieceSize, divisions_after }
+import random
+import ./samples { PieceSize, cuts_of_bits, divisions_after }
 
 fn three_readers() -> List<Division> fails Problem {
   [Division(60, [10, 20, 40]), Division(60, [11, 30, 40]), Division(60, [12, 21, 40, 50])]
@@ -77,15 +78,46 @@ test "a cut that everyone makes is accepted, and no rejected one could be" (
   }
 }
 
-test "the order of the divisions doesn't matter" (sizes: [List<PieceSize>; 4]) {
-  divisions = divisions_after(sizes)
-  order = each([1, 0, 2, 3], [1, 2, 3, 0])
-  tolerance = each(1, 3)
-  found = consensus(divisions, tolerance, 2)
-  reordered = consensus(order.map(index => divisions[index]), tolerance, 2)
+// Numbers the votes as they were before the divisions were put in this order.
+fn renumbered(candidates: [Candidate], order: [Int]) -> List<Candidate> {
+  candidates.map(candidate => {
+    votes = candidate.votes.map(vote => Vote { ..vote, division: order[vote.division] })
+    Candidate { ..candidate, votes: votes.sorted_by(vote => vote.division) }
+  })
+}
+
+fn check_reordering(divisions: [Division], order: [Int], tolerance: Int, min_support: Int) {
+  found = consensus(divisions, tolerance, min_support)
+  reordered = consensus(order.map(index => divisions[index]), tolerance, min_support)
+  expect renumbered(reordered.candidates, order) == found.candidates
   expect reordered.division() == found.division()
-  expect reordered.disputes().map(dispute => (dispute.stretch, dispute.disagreements))
-    == found.disputes().map(dispute => (dispute.stretch, dispute.disagreements))
+  expect reordered.disputes()
+      .map(dispute => Dispute { ..dispute, candidates: renumbered(dispute.candidates, order) })
+    == found.disputes()
+}
+
+test "the order of the divisions doesn't matter" (sizes: [List<PieceSize>; 4]) {
+  check_reordering(divisions_after(sizes), each([1, 0, 2, 3], [1, 2, 3, 0]), each(1, 3), 2)
+}
+
+test "shuffling up to nine divisions only renumbers their votes" (
+  sizes: List<List<PieceSize>>,
+  seed: u64,
+) {
+  divisions = divisions_after(sizes.first_items(8) + [[]])
+  var order = List.filled_by(divisions.size, index => index), rng = random.new(seed)
+  rng.shuffle(edit order)
+  check_reordering(divisions, order, each(0, 1, 3), 1 + rng.below(divisions.size))
+}
+
+// These two orders, made again and again, lead to all six.
+test "any three divisions of 5 items have the same consensus in every order" {
+  order = each([1, 0, 2], [1, 2, 0])
+  tolerance = each(1, 2)
+  for bits in 0..1 << 12 {
+    divisions = List.filled_by(3, k => Division(5, cuts_of_bits((bits >> (4 * k)) & 15)))
+    check_reordering(divisions, order, tolerance, 2)
+  }
 }
 
 test "a refusal says what was wrong" {
