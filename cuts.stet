@@ -7,7 +7,7 @@
 pub module
 
 part division, comparison, differences, scores, consensus, disputes
-part proofs/disputes, proofs/fractions, proofs/reports, proofs/support, proofs/swap
+part proofs/disputes, proofs/fractions, proofs/order, proofs/reports, proofs/support, proofs/swap
 
 import ./pairing
 import ./rules {

@@ -1,0 +1,210 @@
+// The order in which the divisions are listed doesn't change their consensus.
+part of cuts
+
+pub proof fn reordering_only_renumbers_the_votes(
+  a: [Division],
+  b: [Division],
+  tolerance: Int,
+  min_support: Int,
+) {
+  require is_permutation(a, b)
+  claim (consensus(a, tolerance, min_support) succeeds)
+    == (consensus(b, tolerance, min_support) succeeds)
+  claim if consensus(a, tolerance, min_support) returns one
+      and consensus(b, tolerance, min_support) returns other {
+    are_renumbered(one.candidates, other.candidates, cuts_of(a), cuts_of(b))
+      and are_alike(one, other)
+      and one.division() == other.division()
+  }
+
+  permutation_size(a, b)
+  permutation_has_same_items(a, b)
+  if consensus(a, tolerance, min_support) returns one
+      and consensus(b, tolerance, min_support) returns other {
+    permutation_map(a, b, division => division.cuts)
+    one_count_is_strongest_first(
+      one.candidates,
+      other.candidates,
+      cuts_of(a),
+      cuts_of(b),
+      tolerance,
+    )
+    prove are_alike(one, other)
+    same_are_accepted(one.candidates, other.candidates, min_support)
+  }
+}
+
+// Whether the candidates are the same, and each division gives them the same votes wherever it's
+// listed.
+spec fn are_renumbered(
+  ours: [Candidate],
+  theirs: [Candidate],
+  a: [List<Int>],
+  b: [List<Int>],
+) -> Bool {
+  ours.size == theirs.size
+    and every at in 0..ours.size { is_renumbered(ours[at], theirs[at], a, b) }
+}
+
+spec fn is_renumbered(one: Candidate, other: Candidate, a: [List<Int>], b: [List<Int>]) -> Bool {
+  one.position == other.position and one.votes.size == other.votes.size and every i in 0..a.size {
+    every j in 0..b.size {
+      if a[i] == b[j] {
+        every cut: Int {
+          turns.has_vote(one.votes, i, cut) == turns.has_vote(other.votes, j, cut)
+        }
+      }
+    }
+  }
+}
+
+// Whether two consensuses are the same, apart from who gave the votes.
+spec fn are_alike(one: Consensus, other: Consensus) -> Bool {
+  one.length == other.length
+    and one.division_count == other.division_count
+    and one.tolerance == other.tolerance
+    and have_same_support(one.candidates, other.candidates)
+}
+
+spec fn have_same_support(ours: [Candidate], theirs: [Candidate]) -> Bool {
+  ours.size == theirs.size and every at in 0..ours.size {
+    ours[at].position == theirs[at].position and ours[at].votes.size == theirs[at].votes.size
+  }
+}
+
+spec fn positions_of(candidates: [Candidate]) -> [Int] {
+  candidates.map(candidate => candidate.position)
+}
+
+proof fn same_are_accepted(ours: [Candidate], theirs: [Candidate], min_support: Int) {
+  require have_same_support(ours, theirs)
+  decreases ours.size
+  claim positions_of(ours.filter(candidate => candidate.votes.size >= min_support))
+    == positions_of(theirs.filter(candidate => candidate.votes.size >= min_support))
+
+  if ours.size > 0 {
+    same_are_accepted(ours[..ours.size - 1], theirs[..ours.size - 1], min_support)
+  }
+}
+
+proof fn one_count_is_strongest_first(
+  one: [Candidate],
+  other: [Candidate],
+  a: [List<Int>],
+  b: [List<Int>],
+  tolerance: Int,
+) {
+  require is_permutation(a, b), is_rising(positions_of(one)), is_rising(positions_of(other))
+  require is_strongest_first(one, a, tolerance), is_strongest_first(other, b, tolerance)
+  claim are_renumbered(one, other, a, b)
+
+  prove every ours: List<Candidate> {
+    every theirs: List<Candidate> {
+      if is_permutation(one, ours)
+          and is_whole_count(ours, a, tolerance)
+          and is_permutation(other, theirs)
+          and is_whole_count(theirs, b, tolerance) {
+        are_renumbered(one, other, a, b)
+      }
+    }
+  } by {
+    size = min(ours.size, theirs.size)
+    earlier_turns(ours, a, tolerance, size)
+    earlier_turns(theirs, b, tolerance, size)
+    turns_are_the_same(ours[..size], theirs[..size], a, b, tolerance)
+    permutation_has_same_items(
+      left_after(ours[..size], a, tolerance),
+      left_after(theirs[..size], b, tolerance),
+    )
+    prove ours.size == theirs.size
+    prove are_renumbered(ours, theirs, a, b)
+    sorting_keeps_them_alike(one, other, ours, theirs, a, b)
+  }
+}
+
+proof fn sorting_keeps_them_alike(
+  one: [Candidate],
+  other: [Candidate],
+  ours: [Candidate],
+  theirs: [Candidate],
+  a: [List<Int>],
+  b: [List<Int>],
+) {
+  require is_permutation(one, ours),
+    is_permutation(other, theirs),
+    are_renumbered(ours, theirs, a, b)
+  require is_rising(positions_of(one)), is_rising(positions_of(other))
+  claim are_renumbered(one, other, a, b)
+
+  permutation_map(one, ours, candidate => candidate.position)
+  permutation_map(other, theirs, candidate => candidate.position)
+  prove positions_of(ours) == positions_of(theirs)
+  prove is_permutation(positions_of(one), positions_of(other))
+  permutation_sorted(positions_of(one), positions_of(other), (x, y) => x < y)
+  permutation_has_same_items(one, ours)
+  permutation_has_same_items(other, theirs)
+  prove every at in 0..one.size { is_renumbered(one[at], other[at], a, b) } by {
+    if ours.find_where(candidate => identical(candidate, one[at])) is some(turn) {
+      prove theirs[turn].position == other[at].position
+      prove identical(theirs[turn], other[at])
+    }
+  }
+}
+
+proof fn earlier_turns(taken: [Candidate], divisions: [List<Int>], tolerance: Int, size: Int) {
+  require took_turns(taken, divisions, tolerance), 0 <= size <= taken.size
+  decreases taken.size
+  claim took_turns(taken[..size], divisions, tolerance)
+  claim if size < taken.size {
+    is_left(left_after(taken[..size], divisions, tolerance), taken[size].position)
+  }
+
+  if size < taken.size {
+    earlier_turns(taken[..taken.size - 1], divisions, tolerance, size)
+  }
+}
+
+// No two positions stand equally well, and a standing is a count and a sum over the divisions. So
+// each turn goes to the same position, and leaves each division with the same cuts.
+proof fn turns_are_the_same(
+  ours: [Candidate],
+  theirs: [Candidate],
+  a: [List<Int>],
+  b: [List<Int>],
+  tolerance: Int,
+) {
+  require is_permutation(a, b), ours.size == theirs.size
+  require took_turns(ours, a, tolerance), took_turns(theirs, b, tolerance)
+  decreases ours.size
+  claim are_renumbered(ours, theirs, a, b)
+  claim is_permutation(left_after(ours, a, tolerance), left_after(theirs, b, tolerance))
+  claim every i in 0..a.size {
+    every j in 0..b.size {
+      if a[i] == b[j] {
+        left_after(ours, a, tolerance)[i] == left_after(theirs, b, tolerance)[j]
+      }
+    }
+  }
+
+  if ours.last() is some(one) and theirs.last() is some(other) {
+    our_left = left_after(ours[..ours.size - 1], a, tolerance)
+    their_left = left_after(theirs[..theirs.size - 1], b, tolerance)
+    turns_are_the_same(ours[..ours.size - 1], theirs[..theirs.size - 1], a, b, tolerance)
+    order_is_ignored(our_left, their_left, one.position, tolerance)
+    order_is_ignored(our_left, their_left, other.position, tolerance)
+    prove one.position == other.position
+    voting.votes_make_standing(one.votes, our_left, one.position, tolerance)
+    voting.votes_make_standing(other.votes, their_left, other.position, tolerance)
+    prove is_renumbered(one, other, a, b)
+  }
+}
+
+proof fn order_is_ignored(a: [List<Int>], b: [List<Int>], position: Int, tolerance: Int) {
+  require is_permutation(a, b)
+  claim is_left(a, position) == is_left(b, position)
+  claim standing(a, position, tolerance) == standing(b, position, tolerance)
+  claim is_permutation(after_turn(a, position, tolerance), after_turn(b, position, tolerance))
+
+  permutation_has_same_items(a, b)
+  permutation_map(a, b, cuts => cuts.filter(cut => vote_from(cuts, position, tolerance) != cut))
+}
