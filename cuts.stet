@@ -7,7 +7,13 @@
 pub module
 
 part division, comparison, differences, scores, consensus, disputes
-part proofs/disputes, proofs/fractions, proofs/order, proofs/reports, proofs/support, proofs/swap
+part proofs/disputes
+part proofs/fractions
+part proofs/order
+part proofs/order_of_disputes
+part proofs/reports
+part proofs/support
+part proofs/swap
 
 import ./pairing
 import ./rules {
