@@ -21,6 +21,15 @@ pub fn Comparison.differences(self) -> List<Difference> {
   claim result.flat_map(difference => difference.missed) == @missed
   claim result.flat_map(difference => difference.extra) == @extra
   claim every difference in result { difference.is_inside_its_stretches() }
+  claim every difference in result { @is_between_neighbors(difference) }
+  claim every difference in result { difference.missed.size + difference.extra.size > 0 }
+  claim every j in 0..result.size {
+    every i in 0..j {
+      result[i].first.end <= result[j].first.start
+        and result[i].second.end <= result[j].second.start
+    }
+  }
+
   claim result.map(difference => difference.kind()) == @kinds_before(count)
 
   var differences = List<Difference>(), start = Pair { first: 0, second: 0 }
@@ -31,7 +40,11 @@ pub fn Comparison.differences(self) -> List<Difference> {
       and is_past(@extra, extra_done, start.second)
     invariant differences.flat_map(difference => difference.missed) == @missed[..missed_done]
     invariant differences.flat_map(difference => difference.extra) == @extra[..extra_done]
+    invariant every difference in differences {
+      difference.first.end <= start.first and difference.second.end <= start.second
+    }
 
+    prove end == @edge(at + 1)
     missed = leading_cuts(@missed[missed_done..], end.first)
     extra = leading_cuts(@extra[extra_done..], end.second)
     prove (missed.size > 0) == has_between(@missed, start.first, end.first)
@@ -92,6 +105,14 @@ pub fn Comparison.counts(self) -> Counts {
 spec fn Comparison.edge(self, index: Int) -> Pair {
   if index <= 0 { return Pair { first: 0, second: 0 } }
   @pairs.get(index - 1) else Pair { first: @length, second: @length }
+}
+
+// Whether the difference runs from one edge to the next, in both divisions.
+spec fn Comparison.is_between_neighbors(self, difference: Difference) -> Bool {
+  any index in 0..@pairs.size + 1 {
+    @edge(index) == Pair { first: difference.first.start, second: difference.second.start }
+      and @edge(index + 1) == Pair { first: difference.first.end, second: difference.second.end }
+  }
 }
 
 // The kinds of the differences up to an edge.

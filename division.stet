@@ -32,6 +32,16 @@ pub fn Division.new(length: Int, cuts: [Int]) -> Division fails Problem {
 
 // Returns the pieces in order. An empty list has none.
 pub fn Division.pieces(self) -> List<Stretch> {
+  // The pieces meet at the cuts, and cover the list.
+  claim if @length == 0 {
+    result.is_empty()
+  } else {
+    result.map(piece => piece.start) == [0] + @cuts
+      and result.map(piece => piece.end) == @cuts + [@length]
+  }
+
+  claim every piece in result { piece.start < piece.end }
+
   var pieces = List<Stretch>(), start = 0
   for cut in @cuts {
     pieces.push(Stretch { start, end: cut })
