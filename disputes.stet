@@ -34,14 +34,12 @@ pub fn Consensus.disputes(self) -> List<Dispute> {
 
   var disputes = List<Dispute>()
   for at, candidate in @candidates {
+    // Until the sort, they're in the order of the list, and only the last one can still grow.
     invariant @are_disputes_so_far(disputes, at)
 
     spec before = disputes
     disagreements = candidate.support() * (@division_count - candidate.support())
-    if disagreements == 0 {
-      proof agreed_cut_changes_nothing(self, disputes, at)
-      continue
-    }
+    if disagreements == 0 { continue }
 
     stretch = @items_around(candidate.position)
     if edit disputes.last() is some(last) and stretch.start < last.stretch.end {
@@ -55,7 +53,6 @@ pub fn Consensus.disputes(self) -> List<Dispute> {
     }
   }
 
-  prove @candidates[..@candidates.size] == @candidates
   disputes.sort_by(dispute => -dispute.disagreements)
   disputes
 }

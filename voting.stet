@@ -50,9 +50,7 @@ pub fn candidates(divisions: [List<Int>], tolerance: Int) -> List<Candidate> {
 
   var chosen = take_turns(divisions, tolerance)
   proof turns_are_fair(chosen, divisions, tolerance)
-  spec taken = chosen
   chosen.sort_by(candidate => candidate.position)
-  prove is_permutation(chosen, taken) and is_whole_count(taken, divisions, tolerance)
   chosen
 }
 
@@ -69,7 +67,7 @@ fn take_turns(divisions: [List<Int>], tolerance: Int) -> List<Candidate> {
   // A rank only gets worse as cuts are used up. So if the first in the queue is still what it was,
   // it's the best of all, and the others needn't be brought up to date.
   var chosen = List<Candidate>()
-  while queue.pop(goes_before) is some(queued) {
+  loop {
     invariant took_turns(chosen, divisions, tolerance)
     invariant holds(free, left_after(chosen, divisions, tolerance))
     invariant is_heap(queue.items(), goes_before)
@@ -80,6 +78,8 @@ fn take_turns(divisions: [List<Int>], tolerance: Int) -> List<Candidate> {
     )
 
     spec left = left_after(chosen, divisions, tolerance)
+    spec waiting = queue.items()
+    queued = queue.pop(goes_before) else break
     if not free.any(cuts => cuts.has(queued.position)) {
       prove not is_left(left, queued.position)
       continue
@@ -101,8 +101,7 @@ fn take_turns(divisions: [List<Int>], tolerance: Int) -> List<Candidate> {
     } else {
       spec rest = queue.items()
       queue.push(rank, goes_before)
-      prove queue.items().has(rank) and every other in rest { queue.items().has(other) }
-      prove are_queued(queue.items(), left, tolerance)
+      proof requeuing_helps(waiting, rest, queue.items(), queued, rank, left, tolerance)
     }
   }
 
@@ -161,8 +160,6 @@ fn gather(free: [FreeCuts], position: Int, tolerance: Int) -> Candidate {
 
   var votes = List<Vote>()
   for division, cuts in free {
-    invariant are_gathered(votes, free, division, position, tolerance)
-
     if nearest(cuts, position) is some(cut) and (cut - position).abs() <= tolerance {
       votes.push(Vote { division, position: cut })
     }

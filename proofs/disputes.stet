@@ -13,13 +13,11 @@ pub proof fn a_dispute_has_a_cut_that_not_everyone_made(
 
   if consensus(divisions, tolerance, min_support) returns found {
     prove every dispute in found.disputes() { differ_inside(divisions, dispute.stretch) } by {
-      prove dispute.candidates.size > 0
       candidate = dispute.candidates[0]
       prove found.candidates.has(candidate) and found.is_contested(candidate)
       prove rules.has_fair_votes(candidate, cuts_of(divisions), tolerance)
         and rules.is_someones_cut(candidate)
       prove is_left(cuts_of(divisions), candidate.position)
-      prove any division in divisions { division.cuts.has(candidate.position) }
       if divisions.all(division => division.cuts.has(candidate.position)) {
         a_cut_that_everyone_made_is_kept(divisions, tolerance, min_support, candidate.position)
       }
@@ -77,18 +75,6 @@ proof fn dispute_is_untouched(found: Consensus, dispute: Dispute, at: Int) {
   require not found.is_contested(found.candidates[at])
     or dispute.stretch.end <= found.start_around(at)
   claim found.is_dispute(dispute, found.candidates[..at + 1])
-
-  prove found.candidates[..at + 1] == found.candidates[..at] + [found.candidates[at]]
-}
-
-proof fn agreed_cut_changes_nothing(found: Consensus, disputes: [Dispute], at: Int) {
-  require found.are_disputes_so_far(disputes, at), at < found.candidates.size
-  require not found.is_contested(found.candidates[at])
-  claim found.are_disputes_so_far(disputes, at + 1)
-
-  prove every dispute in disputes { found.is_dispute(dispute, found.candidates[..at + 1]) } by {
-    dispute_is_untouched(found, dispute, at)
-  }
 }
 
 proof fn far_cut_starts_another(found: Consensus, before: [Dispute], after: [Dispute], at: Int) {
@@ -106,15 +92,12 @@ proof fn far_cut_starts_another(found: Consensus, before: [Dispute], after: [Dis
     dispute_is_untouched(found, dispute, at)
   }
 
-  prove found.candidates[..at + 1] == found.candidates[..at] + [found.candidates[at]]
-
   start = found.start_around(at)
   end = found.end_around(at)
   filter_none(
     found.candidates[..at],
     candidate => found.is_contested(candidate) and start < candidate.position < end,
   )
-  prove found.is_dispute(after[before.size], found.candidates[..at + 1])
 }
 
 proof fn close_cut_joins_the_last(found: Consensus, before: [Dispute], after: [Dispute], at: Int) {

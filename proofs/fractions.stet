@@ -22,10 +22,9 @@ proof fn dividing_leaves_no_factor(a: Int, b: Int, divisor: Int) {
     if factor > 1 { (a / divisor) % factor != 0 or (b / divisor) % factor != 0 }
   } by {
     if (a / divisor) % factor == 0 and (b / divisor) % factor == 0 {
+      // Then `divisor * factor` would be a greater common divisor.
       divides_product(a, divisor, factor)
       divides_product(b, divisor, factor)
-      prove divisor * factor <= b
-      prove divisor % (divisor * factor) == 0
     }
   }
 }
@@ -33,8 +32,6 @@ proof fn dividing_leaves_no_factor(a: Int, b: Int, divisor: Int) {
 proof fn divides_product(n: Int, divisor: Int, factor: Int) {
   require n >= 0, divisor > 0, factor > 0, n % divisor == 0, (n / divisor) % factor == 0
   claim n % (divisor * factor) == 0
-
-  prove n == (n / divisor / factor) * (divisor * factor)
 }
 
 // No fraction x/y that's equal to a/b has a smaller denominator. If one did, Euclid's algorithm
@@ -48,11 +45,8 @@ proof fn lowest_terms_are_least(a: Int, b: Int, x: Int, y: Int) {
     times = b / y
     if b % y == 0 {
       prove b == times * y
-      prove a == times * x
       prove times > 1 and a % times == 0 and b % times == 0
     } else {
-      prove b % y == b - times * y
-      prove a * (b % y) == (a - times * x) * b
       lowest_terms_are_least(a, b, a - times * x, b % y)
     }
   }

@@ -17,11 +17,8 @@ pub proof fn reordering_only_renumbers_the_votes(
       and one.division() == other.division()
   }
 
-  permutation_size(a, b)
-  permutation_has_same_items(a, b)
   if consensus(a, tolerance, min_support) returns one
       and consensus(b, tolerance, min_support) returns other {
-    permutation_map(a, b, division => division.cuts)
     one_count_is_strongest_first(
       one.candidates,
       other.candidates,
@@ -29,7 +26,6 @@ pub proof fn reordering_only_renumbers_the_votes(
       cuts_of(b),
       tolerance,
     )
-    prove are_alike(one, other)
     same_are_accepted(one.candidates, other.candidates, min_support)
   }
 }
@@ -112,12 +108,6 @@ proof fn one_count_is_strongest_first(
     earlier_turns(ours, a, tolerance, size)
     earlier_turns(theirs, b, tolerance, size)
     turns_are_the_same(ours[..size], theirs[..size], a, b, tolerance)
-    permutation_has_same_items(
-      left_after(ours[..size], a, tolerance),
-      left_after(theirs[..size], b, tolerance),
-    )
-    prove ours.size == theirs.size
-    prove are_renumbered(ours, theirs, a, b)
     sorting_keeps_them_alike(one, other, ours, theirs, a, b)
   }
 }
@@ -136,17 +126,9 @@ proof fn sorting_keeps_them_alike(
   require is_rising(positions_of(one)), is_rising(positions_of(other))
   claim are_renumbered(one, other, a, b)
 
-  permutation_map(one, ours, candidate => candidate.position)
-  permutation_map(other, theirs, candidate => candidate.position)
-  prove positions_of(ours) == positions_of(theirs)
-  prove is_permutation(positions_of(one), positions_of(other))
-  permutation_sorted(positions_of(one), positions_of(other), (x, y) => x < y)
-  permutation_has_same_items(one, ours)
-  permutation_has_same_items(other, theirs)
   prove every at in 0..one.size { is_renumbered(one[at], other[at], a, b) } by {
     if ours.find_where(candidate => identical(candidate, one[at])) is some(turn) {
       prove theirs[turn].position == other[at].position
-      prove identical(theirs[turn], other[at])
     }
   }
 }
@@ -195,7 +177,6 @@ proof fn turns_are_the_same(
     prove one.position == other.position
     voting.votes_make_standing(one.votes, our_left, one.position, tolerance)
     voting.votes_make_standing(other.votes, their_left, other.position, tolerance)
-    prove is_renumbered(one, other, a, b)
   }
 }
 
@@ -204,7 +185,4 @@ proof fn order_is_ignored(a: [List<Int>], b: [List<Int>], position: Int, toleran
   claim is_left(a, position) == is_left(b, position)
   claim standing(a, position, tolerance) == standing(b, position, tolerance)
   claim is_permutation(after_turn(a, position, tolerance), after_turn(b, position, tolerance))
-
-  permutation_has_same_items(a, b)
-  permutation_map(a, b, cuts => cuts.filter(cut => vote_from(cuts, position, tolerance) != cut))
 }

@@ -30,12 +30,6 @@ pub proof fn min_support_only_decides_what_is_accepted(
       and consensus(divisions, tolerance, high) returns other {
     one.candidates == other.candidates and are_same_disputes(one.disputes(), other.disputes())
   }
-
-  if consensus(divisions, tolerance, low) returns one
-      and consensus(divisions, tolerance, high) returns other {
-    prove one.candidates == other.candidates
-    disputes_are_alike(one, other, one.disputes(), other.disputes())
-  }
 }
 
 spec fn are_same_disputes(ours: [Dispute], theirs: [Dispute]) -> Bool {

@@ -21,16 +21,8 @@ pub proof fn a_well_supported_cut_is_found(
     accepted = found.accepted()
     if not accepted.any(candidate => apart(candidate.position, cut) <= 2 * tolerance) {
       no_other_cut_could_be_accepted(divisions, tolerance, min_support, cut)
-      prove every candidate in accepted { rules.has_fair_votes(candidate, all, tolerance) }
-      prove every candidate in accepted { apart(candidate.position, cut) > 2 * tolerance }
       prove every candidate in accepted {
         every vote in candidate.votes { apart(vote.position, cut) > tolerance }
-      }
-
-      prove every index, division in divisions {
-        every own in division.cuts {
-          if apart(own, cut) <= tolerance { not is_counted(accepted, index, own) }
-        }
       }
 
       prove every index, division in divisions {
@@ -41,7 +33,6 @@ pub proof fn a_well_supported_cut_is_found(
 
       prove is_left(spare_cuts(accepted, all), cut)
       support_grows(all, spare_cuts(accepted, all), cut, tolerance)
-      prove supporters(all, cut, tolerance) >= min_support
     }
   }
 }
@@ -181,7 +172,6 @@ proof fn spare_cuts_stay(
     spare_cuts_stay(earlier, divisions, spare, cut, tolerance, min_support)
     support_grows(spare, left, cut, tolerance)
     voting.votes_make_standing(last.votes, left, last.position, tolerance)
-    prove is_left(left, cut)
     prove last.votes.size >= min_support
   }
 }

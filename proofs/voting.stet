@@ -51,21 +51,6 @@ proof fn gathered_are_all(
 ) {
   require holds(free, left), are_gathered(votes, free, free.size, position, tolerance)
   claim are_all_votes(votes, left, position, tolerance)
-
-  prove every vote in votes {
-    vote_from(left[vote.division], position, tolerance) == vote.position
-  } by {
-    prove left[vote.division].has(vote.position)
-    if vote_from(left[vote.division], position, tolerance) is some(cut) {
-      prove free[vote.division].has(cut)
-    }
-  }
-
-  prove every division, cuts in left {
-    if vote_from(cuts, position, tolerance) is some(cut) { has_vote(votes, division, cut) }
-  } by {
-    if vote_from(cuts, position, tolerance) is some(cut) { prove free[division].has(cut) }
-  }
 }
 
 spec fn distance_of(votes: [Vote], position: Int) -> Int {
@@ -110,13 +95,6 @@ proof fn votes_leave(
   require holds(before, left), are_without(free, before, candidate.votes)
   require are_all_votes(candidate.votes, left, candidate.position, tolerance)
   claim holds(free, after_turn(left, candidate.position, tolerance))
-
-  prove every division in 0..free.size {
-    every cut: Int {
-      has_vote(candidate.votes, division, cut)
-        == (vote_from(left[division], candidate.position, tolerance) == cut)
-    }
-  }
 }
 
 // Each cut that's left has a rank in the queue, which is at least as good as its true one.
@@ -136,6 +114,25 @@ spec fn is_queued(queue: [Rank], left: [List<Int>], position: Int, tolerance: In
 // How many ranks are out of date. Between two turns, each is only brought up to date once.
 spec fn stale_count(queue: [Rank], left: [List<Int>], tolerance: Int) -> Int {
   queue.count(rank => rank.as_standing() != standing(left, rank.position, tolerance))
+}
+
+proof fn requeuing_helps(
+  before: [Rank],
+  rest: [Rank],
+  after: [Rank],
+  stale: Rank,
+  fresh: Rank,
+  left: [List<Int>],
+  tolerance: Int,
+) {
+  require is_permutation(rest + [stale], before), is_permutation(after, rest + [fresh])
+  require fresh.as_standing() == standing(left, stale.position, tolerance), stale != fresh
+  require are_queued(before, left, tolerance)
+  claim are_queued(after, left, tolerance)
+  claim 0 <= stale_count(after, left, tolerance) < stale_count(before, left, tolerance)
+
+  prove after.has(fresh) and every other in rest { after.has(other) }
+  prove stale_count(after, left, tolerance) == stale_count(rest, left, tolerance)
 }
 
 proof fn queue_outlasts_turn(queue: [Rank], left: [List<Int>], taken: Int, tolerance: Int) {
