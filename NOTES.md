@@ -12,7 +12,9 @@
 4. It doesn't matter who goes first. Swapping the inputs exchanges missed and extra cuts, and keeps the other counts.
 5. A score is the exact ratio of the counts, and is never rounded.
 6. A consensus cut really has the support that was asked for, and nobody's cut is counted for two of them.
-7. The order in which divisions are listed doesn't change their consensus.
+7. The order in which divisions are listed doesn't change their consensus, except to renumber the votes.
+8. A well-supported cut isn't overlooked. If enough divisions cut within the tolerance of it, a cut is accepted at most twice the tolerance away, and one that everyone made is accepted where it is.
+9. Every contested cut is in a dispute, and there's no dispute where everyone made the same cuts.
 
 ## Other rules
 - A position where both divisions cut isn't always an exact match, since the most matches come first. With a tolerance of 1, [1, 2] and [2, 3] make two near misses.

@@ -55,19 +55,34 @@ A score is a `Fraction` in lowest terms, with `==`, `is_less_than` and `to_float
 With a small tolerance, comparing two divisions of a million cuts took 0.2 s, and a consensus of ten with 100,000 each took 3 s. A consensus takes time for every division at every position where someone cut. Memory is linear, but time also grows with the number of cuts within one tolerance of each other, and is quadratic at worst: two clumps of 50,000 cuts, all within the tolerance, took 6 s to compare, and 21 s in a consensus.
 
 ## What's proved
-- A division is made exactly when its input is valid, and `compare` and `consensus` refuse only the inputs above.
+Divisions and comparisons:
+- A division is made exactly when its input is valid, and its pieces cover the list and meet at its cuts. `compare` and `consensus` refuse only the inputs above, and never loop forever.
 - Cuts are paired in order, at most once, and never beyond the tolerance.
 - No other such pairing has more matches, or as many with less total distance, or ties on both and has more exact matches.
-- Every other cut is reported once, as missed or extra, and is in exactly one difference. The counts of splits, merges and recuts are as defined above.
-- Swapping the inputs gives the same pairs, exchanges missed with extra cuts and the count of splits with that of merges, and keeps the other counts and the total distance.
-- Each score is exactly its ratio, and `agreement()` is perfect only if nothing is missed or extra.
-- In a consensus, every cut is a vote for exactly one candidate, within the tolerance, and no division votes twice for one. Someone cut at each candidate's position. `division()` has exactly the candidates with at least `min_support` votes.
-- Disputes are sorted by their `disagreements`, stay inside the list and don't overlap. Each candidate that not everyone supports lies inside one.
+- Every cut is reported exactly once: in `exact()`, in `near_misses()`, or as missed or extra.
+- Each missed or extra cut is in exactly one difference, which runs between neighboring pairs or to an end of the list. The counts of splits, merges and recuts are as defined above.
+- Each score is exactly its ratio. `agreement()` is perfect just when nothing is missed or extra, and `exact_agreement()` just when every cut is exact.
+- Every `Fraction` is in lowest terms, and `==` and `is_less_than` compare values exactly.
+- Swapping the inputs gives the same pairs, exact matches and near misses. It exchanges missed with extra cuts, the count of splits with that of merges, and `precision()` with `recall()`. It keeps the other counts, the total distance and both agreements.
 
-The proofs are about calls that return. Some indexes and sums are checked at run time, as are the arguments of `Fraction(numerator, denominator)`, which panics if the first is negative or the second isn't positive.
+A consensus:
+- Every cut is a vote for exactly one candidate, within the tolerance, and no division votes twice for one. Someone cut at each candidate's position. `accepted()` and `division()` have exactly the candidates with at least `min_support` votes.
+- The strongest candidate is always taken first, and gets each division's nearest unused cut within the tolerance. turns.stet states this in full, with the ties.
+- If `min_support` divisions have a cut within the tolerance of someone's cut, then a cut is accepted at most twice the tolerance from it. It can be that far, since a stronger candidate may take one of those votes.
+- None of the cuts that are left over has `min_support` among the leftovers. A cut that everyone made is accepted at that position, with all their votes.
+- Listing the divisions in another order only renumbers the votes, of rejected candidates too. The disputes keep their order, stretches and disagreements, and their candidates' positions and support. `min_support` changes neither the candidates nor those.
+
+Disputes:
+- Each candidate that not everyone supports lies inside a dispute. A dispute lists just those that lie in it, and its `disagreements` is their supporters times the other divisions, added up.
+- The positions inside a dispute are an unbroken run of those within the tolerance of such a candidate, which goes on as far as it can. So disputes don't overlap, and they stay inside the list.
+- Every dispute has a cut that one division made and another didn't.
+- The most disputed comes first, and ties are in the order of the list.
+
+### Where the proofs stop
+They're about calls that return, and don't rule out a panic or limit time or memory. They take Stet's own heap, sorted map and sorts as given. Some indexes and sums are checked at run time, as are the arguments of `Fraction(numerator, denominator)`, which panics if the first is negative or the second isn't positive.
 
 ## What's only tested
-- The consensus finishes, takes the strongest candidate first, keeps any cut that everyone made, and doesn't depend on the order of the divisions. It's compared with a plain version.
-- Where a dispute or a difference starts and ends, and a dispute's candidates and count of disagreements.
+- Nothing overflows at the largest positions and tolerance, and a million cuts a side get the right answer.
 - Pairing out of order would give no more matches and no less distance.
-- `exact()` and `near_misses()` list the right pairs, fractions are in lowest terms and compare exactly, and `pieces()` covers the list.
+- Supporters times the other divisions is the number of pairs of divisions that disagree.
+- Which `Problem` a refusal gives, the text of a `Problem` or a `Fraction`, and `to_float`.
