@@ -51,6 +51,23 @@ proof fn gathered_are_all(
 ) {
   require holds(free, left), are_gathered(votes, free, free.size, position, tolerance)
   claim are_all_votes(votes, left, position, tolerance)
+
+  // The map's nearest cut is in the list, and the list's is in the map, so they're the same.
+  prove every vote in votes {
+    vote_from(left[vote.division], position, tolerance) == vote.position
+  } by {
+    prove left[vote.division].has(vote.position)
+    if vote_from(left[vote.division], position, tolerance) is some(cut) {
+      prove free[vote.division].has(cut)
+    }
+  }
+
+  // So a division that can vote has voted.
+  prove every division, cuts in left {
+    if vote_from(cuts, position, tolerance) is some(cut) { has_vote(votes, division, cut) }
+  } by {
+    if vote_from(cuts, position, tolerance) is some(cut) { prove free[division].has(cut) }
+  }
 }
 
 spec fn distance_of(votes: [Vote], position: Int) -> Int {
