@@ -127,3 +127,9 @@ test "a refusal says what was wrong" {
   expect "{Problem.support_out_of_range(4)}"
     == "min_support is 4, but has to be from 1 to the number of divisions"
 }
+
+// Asking every division about every cut would take more steps than a test is allowed.
+test "20,000 divisions whose cuts are far apart don't take long" {
+  divisions = List.filled_by(20_000, index => Division(1_000_000, [10 * index + 1]))
+  expect consensus(divisions, 1, 1).division().cuts.size == 20_000
+}
