@@ -7,7 +7,10 @@
 part proofs/voting
 
 import sorted { SortedMap }
-import ./rules { apart, has_fair_votes, is_counted, is_fair_count, is_someones_cut, share_no_vote }
+import ./nearby { CutIndex }
+import ./rules {
+  apart, has_fair_votes, is_counted, is_fair_count, is_rising, is_someones_cut, share_no_vote,
+}
 import ./turns {
   Standing, after_turn, are_all_votes, has_vote, is_ahead, is_left, is_nearer, is_strongest,
   is_strongest_first, is_whole_count, left_after, standing, took_turns, vote_from,
@@ -62,7 +65,8 @@ fn take_turns(divisions: [List<Int>], tolerance: Int) -> List<Candidate> {
 
   var free = divisions.map(cuts => all_free(cuts))
   prove holds(free, divisions)
-  var queue = first_queue(divisions, free, tolerance)
+  index = CutIndex(divisions)
+  var queue = first_queue(divisions, index, free, tolerance)
 
   // A rank only gets worse as cuts are used up. So if the first in the queue is still what it was,
   // it's the best of all, and the others needn't be brought up to date.
@@ -80,13 +84,15 @@ fn take_turns(divisions: [List<Int>], tolerance: Int) -> List<Candidate> {
     spec left = left_after(chosen, divisions, tolerance)
     spec waiting = queue.items()
     queued = queue.pop(goes_before) else break
-    if not free.any(cuts => cuts.has(queued.position)) {
+    voters = index.divisions_near(queued.position, tolerance)
+    proof near_are_all_voters(index, divisions, voters, free, left, queued.position, tolerance)
+    if not voters.any(division => free[division].has(queued.position)) {
       prove not is_left(left, queued.position)
       continue
     }
 
     prove is_left(left, queued.position)
-    candidate = gather(free, queued.position, tolerance)
+    candidate = gather(free, voters, queued.position, tolerance)
     proof gathered_are_all(candidate.votes, free, left, queued.position, tolerance)
     proof votes_make_standing(candidate.votes, left, queued.position, tolerance)
     rank = candidate.rank()
@@ -109,17 +115,24 @@ fn take_turns(divisions: [List<Int>], tolerance: Int) -> List<Candidate> {
 }
 
 // Ranks every position where someone cut.
-fn first_queue(divisions: [List<Int>], free: [FreeCuts], tolerance: Int) -> Heap<Rank> {
-  proved require holds(free, divisions), tolerance >= 0
+fn first_queue(
+  divisions: [List<Int>],
+  index: CutIndex,
+  free: [FreeCuts],
+  tolerance: Int,
+) -> Heap<Rank> {
+  proved require index.has_cuts_of(divisions), holds(free, divisions), tolerance >= 0
   claim is_heap(result.items(), goes_before) and are_queued(result.items(), divisions, tolerance)
 
-  positions = Set.of(divisions.flat_map(cuts => cuts)).keys()
+  positions = index.positions()
   prove every position: Int {
     if is_left(divisions, position) { positions.has(position) }
   }
 
   ranks = positions.map(position => {
-    candidate = gather(free, position, tolerance)
+    voters = index.divisions_near(position, tolerance)
+    proof near_are_all_voters(index, divisions, voters, free, divisions, position, tolerance)
+    candidate = gather(free, voters, position, tolerance)
     proof gathered_are_all(candidate.votes, free, divisions, position, tolerance)
     proof votes_make_standing(candidate.votes, divisions, position, tolerance)
     candidate.rank()
@@ -152,15 +165,17 @@ fn use_up(edit free: [FreeCuts], votes: [Vote]) {
   }
 }
 
-// Each division votes with its nearest free cut, if that's within the tolerance.
-fn gather(free: [FreeCuts], position: Int, tolerance: Int) -> Candidate {
-  proved require are_valid(free), tolerance >= 0
+// Each of the voters votes with its nearest free cut, if that's within the tolerance.
+fn gather(free: [FreeCuts], voters: [Int], position: Int, tolerance: Int) -> Candidate {
+  proved require are_valid(free), are_all_voters(voters, free, position, tolerance), tolerance >= 0
   claim result.position == position
   claim are_gathered(result.votes, free, free.size, position, tolerance)
 
   var votes = List<Vote>()
-  for division, cuts in free {
-    if nearest(cuts, position) is some(cut) and (cut - position).abs() <= tolerance {
+  for at, division in voters {
+    invariant are_gathered(votes, free, voters.get(at) else free.size, position, tolerance)
+
+    if nearest(free[division], position) is some(cut) and (cut - position).abs() <= tolerance {
       votes.push(Vote { division, position: cut })
     }
   }

@@ -63,3 +63,10 @@ test "more and longer divisions agree with the plain version" (sizes: [List<Piec
   tolerance = each(1, 3, 1000)
   expect candidates(divisions, tolerance) == plain_candidates(divisions, tolerance)
 }
+
+test "many divisions with few cuts agree with the plain version" (cuts: List<(u8, u8)>) {
+  var divisions = List<List<Int>>.filled(12, [])
+  for (division, position) in cuts { divisions[division % 12].push_unique(Int(position % 40) + 1) }
+  tolerance = each(0, 1, 3)
+  expect candidates(divisions, tolerance) == plain_candidates(divisions, tolerance)
+}

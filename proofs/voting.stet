@@ -18,6 +18,36 @@ spec fn is_nearest(cut: Int, cuts: FreeCuts, position: Int) -> Bool {
   }
 }
 
+// Whether no other division has a free cut within the tolerance.
+spec fn are_all_voters(voters: [Int], free: [FreeCuts], position: Int, tolerance: Int) -> Bool {
+  is_rising(voters)
+    and (every division in voters { 0 <= division < free.size })
+    and every division in 0..free.size {
+      voters.has(division) or every cut: Int {
+        if free[division].has(cut) { apart(cut, position) > tolerance }
+      }
+    }
+}
+
+// The index still has the cuts that were used up, but that can only add voters.
+proof fn near_are_all_voters(
+  index: CutIndex,
+  divisions: [List<Int>],
+  near: [Int],
+  free: [FreeCuts],
+  left: [List<Int>],
+  position: Int,
+  tolerance: Int,
+) {
+  require index.has_cuts_of(divisions), index.are_all_near(near, position, tolerance)
+  require holds(free, left), left.size == divisions.size
+  require every division, cuts in left {
+    every cut in cuts { divisions[division].has(cut) }
+  }
+
+  claim are_all_voters(near, free, position, tolerance)
+}
+
 // Whether these are the votes of the first `count` divisions.
 spec fn are_gathered(
   votes: [Vote],
