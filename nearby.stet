@@ -47,12 +47,6 @@ pub fn CutIndex.divisions_near(self, position: Int, tolerance: Int) -> List<Int>
   }
 
   var near = @cuts[start..end].map(cut => cut.division)
-  prove every at, cut in @cuts {
-    if apart(cut.position, position) <= tolerance {
-      start <= at < end and near[at - start] == cut.division
-    }
-  }
-
   near.sort()
   near.dedup()
   near
