@@ -45,6 +45,8 @@ A score is a `Fraction` in lowest terms, with `==`, `is_less_than` and `to_float
 ## A consensus of several
 `consensus(divisions, tolerance, min_support)` groups all the cuts into `candidates`. It repeatedly takes the position, among those where someone cut, at which the most divisions have an unused cut within the tolerance. Each of them votes with its nearest one, which is then used up. So the strongest candidate wins, even where two weaker ones could have shared its votes, and two divisions may have fewer consensus cuts than `compare` has pairs.
 
+That matters where a piece is only a few tolerances long, since its two ends can become one cut. With a tolerance of 1, the unanimous consensus of [10, 11], [11, 12] and [11, 12] is just [11]. The leftover cuts show up in `disputes()`.
+
 | A `Consensus` has | Which is |
 |-|-|
 | `candidates` | Each group's `position`, `votes` and `support()` |
@@ -52,7 +54,9 @@ A score is a `Fraction` in lowest terms, with `==`, `is_less_than` and `to_float
 | `disputes()` | The stretches around the candidates that not everyone supports. The one with the most `disagreements` comes first, where each candidate adds its supporters times the other divisions |
 
 ## Speed
-With a small tolerance, comparing two divisions of a million cuts took 0.2 s, and a consensus of ten with 100,000 each took 3 s. A consensus takes time for every division at every position where someone cut. Memory is linear, but time also grows with the number of cuts within one tolerance of each other, and is quadratic at worst: two clumps of 50,000 cuts, all within the tolerance, took 6 s to compare, and 21 s in a consensus.
+With a small tolerance, comparing two divisions of a million cuts took 0.2 s. A consensus of a million cuts took 1 to 3 s, whether they came from ten divisions or a thousand.
+
+Memory is linear, but time also grows with the number of cuts within one tolerance of each other, and can be quadratic. Two clumps of 50,000 cuts, all within the tolerance, took 7 s to compare, and a consensus of three clumps of 8,000 took 18 s. So a crowd is slow with a wide tolerance: 1,000 people who each marked 1,000 scenes, up to a tolerance of 500 off, took over two minutes.
 
 ## What's proved
 Divisions and comparisons:
@@ -68,7 +72,7 @@ Divisions and comparisons:
 A consensus:
 - Every cut is a vote for exactly one candidate, within the tolerance, and no division votes twice for one. Someone cut at each candidate's position. `accepted()` and `division()` have exactly the candidates with at least `min_support` votes.
 - The strongest candidate is always taken first, and gets each division's nearest unused cut within the tolerance. turns.stet states this in full, with the ties.
-- If `min_support` divisions have a cut within the tolerance of someone's cut, then a cut is accepted at most twice the tolerance from it. It can be that far, since a stronger candidate may take one of those votes.
+- If `min_support` divisions have a cut within the tolerance of someone's cut, then a cut is accepted at most twice the tolerance from it. It can be that far, since a stronger candidate may take one of those votes, and two such cuts may share one accepted cut.
 - None of the cuts that are left over has `min_support` among the leftovers. A cut that everyone made is accepted at that position, with all their votes.
 - Listing the divisions in another order only renumbers the votes, of rejected candidates too. The disputes keep their order, stretches and disagreements, and their candidates' positions and support. `min_support` changes neither the candidates nor those.
 
@@ -83,6 +87,7 @@ They're about calls that return, and don't rule out a panic or limit time or mem
 
 ## What's only tested
 - Nothing overflows at the largest positions and tolerance, and a million cuts a side get the right answer.
+- Sharing the same cuts among thousands of divisions doesn't make a consensus much slower.
 - Pairing out of order would give no more matches and no less distance.
 - Supporters times the other divisions is the number of pairs of divisions that disagree.
 - Which `Problem` a refusal gives, the text of a `Problem` or a `Fraction`, and `to_float`.

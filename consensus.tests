@@ -26,6 +26,22 @@ test "a well-supported cut can lose a vote to a stronger one, twice the toleranc
   expect consensus(divisions, 1, 3).division().cuts == [12]
 }
 
+test "the two ends of a short piece can become one cut, though everyone marked both" {
+  shifted = [Division(20, [10, 11]), Division(20, [11, 12]), Division(20, [11, 12])]
+  expect compare(shifted[0], shifted[1], 1).agreement() == Fraction(1, 1)
+  expect consensus(shifted, 1, 3).division().cuts == [11]
+  expect consensus(shifted, 1, 3).disputes().size == 1
+
+  // The 10 is as near to 11 as the 12 is. It's earlier, so it votes there, and 9 goes without it.
+  tied = [Division(20, [10, 12]), Division(20, [9, 11]), Division(20, [8, 11])]
+  expect consensus(tied, 1, 3).division().cuts == [11]
+}
+
+test "a division's votes needn't be in the order of the candidates" {
+  found = consensus([Division(20, [10, 11]), Division(20, [11, 12])], 2, 2)
+  expect found.candidates.map(candidate => candidate.votes[1].position) == [12, 11]
+}
+
 expect consensus([], 1, 1) fails :no_divisions
 expect consensus(three_readers(), -1, 2) fails :negative_tolerance(-1)
 expect consensus(three_readers(), 1, 0) fails :support_out_of_range(0)

@@ -20,6 +20,10 @@ test "disputes that share an item are joined" {
   expect disputed(60, [[40], [44], []], 1) == [(38, 42, 2), (42, 46, 2)]
 }
 
+test "one dissenter's run of cuts can come before an even split" {
+  expect disputed(40, [[20], [20], [], [3, 6, 9]], 1) == [(1, 11, 9), (18, 22, 4)]
+}
+
 test "a dispute stays inside the list" {
   top = Int.max_value()
   expect disputed(10, [[1, 9], []], 2) == [(0, 4, 1), (6, 10, 1)]
