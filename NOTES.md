@@ -1,10 +1,7 @@
 # Notes
 
 ## Open questions about the spec
-- **May a consensus lose a cut that everyone marked, within the tolerance?** Today it can, beside a short piece, because the strongest candidate takes its votes first. With a tolerance of 1, any two of [10, 11], [11, 12] and [11, 12] agree fully, but their unanimous consensus is just [11], with a dispute around it. The alternative is to look for the most accepted cuts, as `compare` looks for the most matches. That needs a search, and a cut that everyone made could no longer be promised all their votes.
-- **Do splits and merges change places when the inputs are swapped?** The spec says that a swap exchanges missed and extra cuts, and keeps the other counts. But a split is made of extra cuts and a merge of missed ones, so here they change places too, as do precision and recall.
-- **Which pairing wins when several have the most matches and the least distance?** The spec doesn't say. Here it's the one with the most exact matches, and after that the one that leaves the later cut unpaired. Neither rule asks which input came first.
-- **What are "support" and "most disputed"?** The spec doesn't define them. Here a division supports a cut if it has one within the tolerance that isn't counted for another cut. Each cut in a stretch adds the pairs of divisions that disagree about it, so one person's run of stray cuts can outrank an even split over one cut. The alternative is to rank a stretch by its worst cut.
+None.
 
 ## Rules that must always hold
 1. No cut is paired twice, out of order, or with one that's beyond the tolerance.
@@ -16,12 +13,33 @@
 7. The order in which divisions are listed doesn't change their consensus, except to renumber the votes.
 8. If enough divisions cut within the tolerance of someone's cut, a cut is accepted at most twice the tolerance away. One that everyone made is accepted where it is.
 9. Every contested cut is in a dispute, and there's no dispute where everyone made the same cuts.
+10. A ruling has the last word on the positions that it covers, and changes no final cut elsewhere, nor its votes.
+11. A settlement accounts for every cut that anyone made exactly once. Each is a vote for at most one final cut, within the tolerance.
+12. Every contested candidate is either covered by a ruling or in exactly one open dispute.
 
 ## Other rules
+### Comparisons
+- Swapping the inputs exchanges splits with merges, since a split is made of extra cuts and a merge of missed ones.
+- Among pairings with the most matches and the least distance, the one with the most exact matches wins, and after that the one that leaves the later cut unpaired. Neither rule asks which input came first.
 - A position where both divisions cut isn't always an exact match, since the most matches come first. With a tolerance of 1, [1, 2] and [2, 3] make two near misses.
+
+### Consensuses
+- A division supports a cut if it has one within the tolerance that isn't counted for another cut.
+- The strongest candidate goes first, even where that loses a cut that everyone marked. A ruling can put it back.
 - Among consensus candidates with equal support, the one whose votes are the least total distance away is taken first, and then the earlier one.
 - If two of a division's cuts are equally near a candidate, the earlier one votes for it.
 - Two votes for one candidate may be up to twice the tolerance apart, since each is measured from the candidate.
 - Unlike pairs, votes can cross: a division's later cut may vote for an earlier candidate.
 - A consensus can be of one or two divisions as well. `min_support` only decides which candidates are accepted, and changes neither them nor the disputes.
 - A dispute covers the tolerance plus one item on each side of its candidates. Disputes that share an item are joined, and those with equal disagreements are in the order of the list.
+- A dispute weighs all its candidates together, so one person's run of stray cuts can outrank an even split over one cut.
+
+### Settlements
+- A ruling covers the positions strictly inside its stretch, and the candidates there. The final cuts are the rulings' cuts, and the accepted candidates that no ruling covers.
+- A covered candidate frees all its votes for its ruling, even those outside the stretch. Any other keeps all its votes, even those inside a ruling.
+- Each division's freed votes are paired with the ruling's cuts as `compare` would pair them. A ruled cut stands even with no votes.
+- A division's cut is upheld if it's a vote for a final cut, overruled if it was freed and not paired, and otherwise outvoted.
+- Open disputes are made like any others, from the contested candidates that no ruling covers, but a candidate's reach stops short of the first covered position on each side. Ruling on them all with their standing cuts leaves none open and moves no cut.
+- With no rulings, the final division and the disputes are the consensus's own. The order of the rulings changes nothing in a settlement.
+- A ruling is refused if its stretch leaves the list or covers no position, if it repeats a cut or has one that it doesn't cover, or if it covers a position that another does.
+- A refusal names a ruling by its index, from 0, in the list that was given. It's the first with a fault of its own, and overlaps are only reported when there's no such fault.
