@@ -1,12 +1,12 @@
-// Compares two divisions of the same list into consecutive pieces, and builds a consensus from
-// several.
+// Compares two divisions of the same list into consecutive pieces, builds a consensus from
+// several, and settles its disputes by a judge's rulings.
 //
 // A cut's position is the number of items before it. So with items counted from 0, a cut at 3
 // starts a new piece with item 3.
 
 pub module
 
-part division, comparison, differences, scores, consensus, disputes
+part division, comparison, differences, scores, consensus, disputes, rulings, settlement
 part proofs/disputes
 part proofs/fractions
 part proofs/order
@@ -34,6 +34,12 @@ pub type Problem =
   | different_lengths(Int, Int)
   | no_divisions
   | support_out_of_range(Int)
+  // These start with the index of the ruling at fault, in the list that was given.
+  | ruling_outside(Int)
+  | ruling_covers_nothing(Int)
+  | ruled_cut_not_covered(Int, Int)
+  | ruled_cut_repeated(Int, Int)
+  | overlapping_rulings(Int, Int)
 
 pub Problem is Shown {
   fn text(self) -> Text {
@@ -46,6 +52,14 @@ pub Problem is Shown {
       :no_divisions => "a consensus needs at least one division"
       :support_out_of_range(support) =>
         "min_support is {support}, but has to be from 1 to the number of divisions"
+      :ruling_outside(index) => "the ruling at index {index} goes outside the list"
+      :ruling_covers_nothing(index) => "the ruling at index {index} covers no position"
+      :ruled_cut_not_covered(index, cut) =>
+        "the ruling at index {index} has a cut at {cut}, which it doesn't cover"
+      :ruled_cut_repeated(index, cut) =>
+        "the ruling at index {index} has the cut at {cut} more than once"
+      :overlapping_rulings(one, other) =>
+        "the rulings at indexes {one} and {other} cover the same position"
     }
   }
 }

@@ -1,5 +1,5 @@
-// Makes cuts and divisions for the tests.
-import ./cuts { Division }
+// Makes cuts, divisions and rulings for the tests.
+import ./cuts { Consensus, Division, Ruling, Stretch }
 
 // Has a cut at p if bit p - 1 is set, so counting up tries every division of a short list.
 pub fn cuts_of_bits(bits: Int) -> List<Int> {
@@ -29,4 +29,18 @@ pub fn divisions_after(sizes: [List<PieceSize>]) -> List<Division> fails cuts.Pr
   all = sizes.map(own => cuts_after(own))
   length = (all.filter_map(own => own.last()).max() else 0) + 1
   all.map(own => Division(length, own))
+}
+
+pub fn ruling(start: Int, end: Int, positions: [Int] = []) -> Ruling {
+  Ruling { stretch: Stretch { start, end }, cuts: positions }
+}
+
+pub fn consensus_of(length: Int, marks: [List<Int>], tolerance: Int, min_support: Int) -> Consensus
+    fails cuts.Problem {
+  cuts.consensus(marks.map(own => Division(length, own)), tolerance, min_support)
+}
+
+// Accepts 12, 30, 45 and 60, and disputes 78..88, 18..22 and 43..47.
+pub fn transcript() -> Consensus fails cuts.Problem {
+  consensus_of(100, [[12, 30, 45, 60, 80], [12, 20, 31, 60, 83], [13, 30, 45, 60, 86]], 1, 2)
 }

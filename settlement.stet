@@ -1,0 +1,41 @@
+part of cuts
+
+// Why a cut is in the final division.
+pub type Basis =
+  | ruled  // A ruling has it.
+  | voted  // It's an accepted candidate that no ruling covers.
+
+pub data FinalCut { position: Int, basis: Basis }
+
+// What a consensus comes to, given a judge's rulings.
+pub type Settlement {
+  pub readonly length: Int,
+  // In order of position.
+  pub readonly final_cuts: List<FinalCut>,
+}
+
+pub Settlement is Equal
+
+// Gives each ruling the last word on the positions that it covers, and keeps the accepted
+// candidates everywhere else. The rulings can come in any order.
+pub fn Consensus.settle(self, rulings: [Ruling]) -> Settlement fails Problem {
+  sorted = SortedRulings(rulings, @length)
+  Settlement { length: @length, final_cuts: @final_cuts(sorted) }
+}
+
+// Returns the final cuts as a division, which can be compared with any other.
+pub fn Settlement.division(self) -> Division {
+  Division { length: @length, cuts: @final_cuts.map(cut => cut.position) }
+}
+
+fn Consensus.final_cuts(self, rulings: SortedRulings) -> List<FinalCut> {
+  var cuts = @accepted()
+    .filter(candidate => not rulings.cover(candidate.position))
+    .map(candidate => FinalCut { position: candidate.position, basis: :voted })
+  for ruling in rulings.items {
+    cuts.append(ruling.cuts.map(position => FinalCut { position, basis: :ruled }))
+  }
+
+  cuts.sort_by_int(cut => cut.position)
+  cuts
+}
