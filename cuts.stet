@@ -6,7 +6,8 @@
 
 pub module
 
-part division, comparison, differences, scores, consensus, disputes, rulings, settlement
+part division, comparison, differences, scores, consensus, disputes
+part rulings, settlement, ruled_votes
 part proofs/disputes
 part proofs/fractions
 part proofs/order

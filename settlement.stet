@@ -5,7 +5,8 @@ pub type Basis =
   | ruled  // A ruling has it.
   | voted  // It's an accepted candidate that no ruling covers.
 
-pub data FinalCut { position: Int, basis: Basis }
+// Its votes are in the order of their divisions. A ruled cut may have none.
+pub data FinalCut { position: Int, basis: Basis, votes: List<Vote> }
 
 // What a consensus comes to, given a judge's rulings.
 pub type Settlement {
@@ -31,11 +32,13 @@ pub fn Settlement.division(self) -> Division {
 fn Consensus.final_cuts(self, rulings: SortedRulings) -> List<FinalCut> {
   var cuts = @accepted()
     .filter(candidate => not rulings.cover(candidate.position))
-    .map(candidate => FinalCut { position: candidate.position, basis: :voted })
-  for ruling in rulings.items {
-    cuts.append(ruling.cuts.map(position => FinalCut { position, basis: :ruled }))
-  }
+    .map(candidate => FinalCut {
+      position: candidate.position,
+      basis: :voted,
+      votes: candidate.votes,
+    })
 
+  for ruling in rulings.items { cuts.append(@ruled_cuts(ruling)) }
   cuts.sort_by_int(cut => cut.position)
   cuts
 }
