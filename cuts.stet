@@ -7,7 +7,7 @@
 pub module
 
 part division, comparison, differences, scores, consensus, disputes
-part rulings, settlement, ruled_votes
+part rulings, settlement, ruled_votes, accounts
 part proofs/disputes
 part proofs/fractions
 part proofs/order

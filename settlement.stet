@@ -13,6 +13,9 @@ pub type Settlement {
   pub readonly length: Int,
   // In order of position.
   pub readonly final_cuts: List<FinalCut>,
+  // One for each division, in the order that they were given. It has all of that one's cuts, in
+  // order.
+  pub readonly accounts: List<List<AccountEntry>>,
 }
 
 pub Settlement is Equal
@@ -21,7 +24,9 @@ pub Settlement is Equal
 // candidates everywhere else. The rulings can come in any order.
 pub fn Consensus.settle(self, rulings: [Ruling]) -> Settlement fails Problem {
   sorted = SortedRulings(rulings, @length)
-  Settlement { length: @length, final_cuts: @final_cuts(sorted) }
+  final_cuts = @final_cuts(sorted)
+  accounts = @accounts(sorted, final_cuts)
+  Settlement { length: @length, final_cuts, accounts }
 }
 
 // Returns the final cuts as a division, which can be compared with any other.
