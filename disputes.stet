@@ -11,6 +11,16 @@ pub data Dispute {
   disagreements: Int,
 }
 
+// A dispute among the candidates that no ruling covers. It holds no covered position, so its
+// stretch can be ruled on next.
+pub data OpenDispute {
+  stretch: Stretch,
+  candidates: List<Candidate>,
+  disagreements: Int,
+  // The positions of the final cuts inside it, unanimous ones too, for a judge to confirm or edit.
+  standing_cuts: List<Int>,
+}
+
 // Returns the disputed stretches, with the most disputed first, and ties in the order of the list.
 // They don't overlap, and don't depend on `min_support`.
 pub fn Consensus.disputes(self) -> List<Dispute> {
@@ -32,6 +42,33 @@ pub fn Consensus.disputes(self) -> List<Dispute> {
     if @is_contested(candidate) { is_inside_one(result, candidate.position) }
   }
 
+  @disputes_outside(SortedRulings { items: [] })
+}
+
+fn Consensus.open_disputes(
+  self,
+  rulings: SortedRulings,
+  final_cuts: [FinalCut],
+) -> List<OpenDispute> {
+  positions = final_cuts.map(cut => cut.position)
+  @disputes_outside(rulings).map(dispute => OpenDispute {
+    stretch: dispute.stretch,
+    candidates: dispute.candidates,
+    disagreements: dispute.disagreements,
+    standing_cuts: positions_inside(positions, dispute.stretch),
+  })
+}
+
+fn positions_inside(cuts: [Int], stretch: Stretch) -> [Int] {
+  cuts[
+    cuts.partition_point(cut => cut <= stretch.start)..cuts.partition_point(
+      cut => cut < stretch.end
+    )
+  ]
+}
+
+// Returns the disputes among the candidates that the rulings don't cover.
+fn Consensus.disputes_outside(self, rulings: SortedRulings) -> List<Dispute> {
   var disputes = List<Dispute>()
   for at, candidate in @candidates {
     // Until the sort, they're in the order of the list, and only the last one can still grow.
@@ -39,9 +76,9 @@ pub fn Consensus.disputes(self) -> List<Dispute> {
 
     spec before = disputes
     disagreements = candidate.support() * (@division_count - candidate.support())
-    if disagreements == 0 { continue }
+    if disagreements == 0 or rulings.cover(candidate.position) { continue }
 
-    stretch = @items_around(candidate.position)
+    stretch = rulings.stop_short(@items_around(candidate.position), candidate.position)
     if edit disputes.last() is some(last) and stretch.start < last.stretch.end {
       last.stretch.end = stretch.end
       last.candidates.push(candidate)

@@ -1,4 +1,4 @@
-import ./samples { PieceSize, divisions_after }
+import ./samples { PieceSize, consensus_of, divisions_after, ruling, transcript }
 
 // Lists each dispute's start, end and disagreements.
 fn disputed(length: Int, marks: [List<Int>], tolerance: Int) -> List<(Int, Int, Int)>
@@ -60,4 +60,53 @@ test "disputes hold every contested cut, don't overlap, and count who disagrees"
 
     expect disagreements == count
   }
+}
+
+// Lists each open dispute's start, end, disagreements and standing cuts.
+fn still_open(agreed: Consensus, rulings: [Ruling]) -> List<(Int, Int, Int, List<Int>)>
+    fails Problem {
+  agreed.settle(rulings).open_disputes
+    .map(open => (open.stretch.start, open.stretch.end, open.disagreements, open.standing_cuts))
+}
+
+test "with no rulings, every dispute is open" {
+  expect still_open(transcript(), []) == [(78, 88, 6, []), (18, 22, 2, []), (43, 47, 2, [45])]
+}
+
+test "a ruling closes the dispute that it covers" {
+  expect still_open(transcript(), [ruling(78, 88, [84]), ruling(43, 47)]) == [(18, 22, 2, [])]
+
+  agreed = consensus_of(20, [[10, 11], [11, 12], [11, 12]], 1, 3)
+  expect still_open(agreed, []) == [(8, 14, 4, [11])]
+  expect still_open(agreed, [ruling(8, 14, [12, 11])]) == []
+}
+
+test "a ruling on part of a dispute leaves the rest open, and ranked afresh" {
+  rulings = [ruling(80, 84)]
+  expect still_open(transcript(), rulings)
+    == [(18, 22, 2, []), (43, 47, 2, [45]), (78, 81, 2, []), (84, 88, 2, [])]
+  expect transcript().settle(rulings).final_cuts == transcript().settle([]).final_cuts
+}
+
+test "a candidate's reach stops short of a ruling, and doesn't go on beyond it" {
+  agreed = consensus_of(30, [[10], [], []], 3, 2)
+  expect still_open(agreed, [ruling(10, 12, [11])]) == [(6, 11, 2, [])]
+  expect still_open(agreed, [ruling(8, 10, [9])]) == [(9, 14, 2, [])]
+  expect still_open(agreed, [ruling(8, 10), ruling(10, 12)]) == [(9, 11, 2, [])]
+}
+
+test "a ruling on one position parts the candidates on its two sides" {
+  expect still_open(consensus_of(30, [[10, 12], []], 3, 1), [ruling(10, 12)])
+    == [(6, 11, 1, [10]), (11, 16, 1, [12])]
+}
+
+test "the standing cuts are those strictly inside, unanimous ones too" {
+  expect still_open(consensus_of(30, [[8, 10, 11, 12], [8, 11, 12]], 1, 2), [])
+    == [(8, 12, 1, [11])]
+}
+
+test "an open dispute at the largest positions and tolerance doesn't overflow" {
+  top = Int.max_value()
+  expect still_open(consensus_of(top, [[1, top - 1], []], top, 1), [ruling(1, top - 1)])
+    == [(0, 2, 1, [1]), (top - 2, top, 1, [top - 1])]
 }

@@ -41,6 +41,20 @@ fn check_ruling(ruling: Ruling, index: Int, length: Int) fails Problem {
 }
 
 fn SortedRulings.cover(self, position: Int) -> Bool {
-  next = @items.partition_point(ruling => ruling.stretch.end <= position)
-  next < @items.size and @items[next].stretch.start < position
+  @items.get(@count_before(position)) is some(next) and next.stretch.start < position
+}
+
+// Shortens the stretch around a position that isn't covered, so that on each side it stops short of
+// the first one that is.
+fn SortedRulings.stop_short(self, reach: Stretch, position: Int) -> Stretch {
+  var start = reach.start, end = reach.end
+  at = @count_before(position)
+  if @items.get(at - 1) is some(previous) { start = max(start, previous.stretch.end - 1) }
+  if @items.get(at) is some(next) { end = min(end, next.stretch.start + 1) }
+  Stretch { start, end }
+}
+
+// Counts the rulings that only cover earlier positions.
+fn SortedRulings.count_before(self, position: Int) -> Int {
+  @items.partition_point(ruling => ruling.stretch.end <= position)
 }

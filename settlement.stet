@@ -16,6 +16,8 @@ pub type Settlement {
   // One for each division, in the order that they were given. It has all of that one's cuts, in
   // order.
   pub readonly accounts: List<List<AccountEntry>>,
+  // The most disputed comes first, and ties are in the order of the list.
+  pub readonly open_disputes: List<OpenDispute>,
 }
 
 pub Settlement is Equal
@@ -26,7 +28,8 @@ pub fn Consensus.settle(self, rulings: [Ruling]) -> Settlement fails Problem {
   sorted = SortedRulings(rulings, @length)
   final_cuts = @final_cuts(sorted)
   accounts = @accounts(sorted, final_cuts)
-  Settlement { length: @length, final_cuts, accounts }
+  open_disputes = @open_disputes(sorted, final_cuts)
+  Settlement { length: @length, final_cuts, accounts, open_disputes }
 }
 
 // Returns the final cuts as a division, which can be compared with any other.
