@@ -1,4 +1,5 @@
-import ./samples { consensus_of, ruling, transcript }
+import random
+import ./samples { PieceSize, consensus_of, cuts_of_bits, divisions_after, ruling, transcript }
 
 fn bases(settled: Settlement) -> List<(Int, Basis)> {
   settled.final_cuts.map(cut => (cut.position, cut.basis))
@@ -29,4 +30,217 @@ test "a ruling puts back a cut that the consensus lost" {
   agreed = consensus_of(20, [[10, 11], [11, 12], [11, 12]], 1, 3)
   expect bases(agreed.settle([])) == [(11, :voted)]
   expect bases(agreed.settle([ruling(8, 14, [12, 11])])) == [(11, :ruled), (12, :ruled)]
+}
+
+// A plain version, which goes through the list one position at a time.
+
+fn is_inside(position: Int, stretch: Stretch) -> Bool { stretch.start < position < stretch.end }
+
+fn is_ruled_on(position: Int, rulings: [Ruling]) -> Bool {
+  rulings.any(one => is_inside(position, one.stretch))
+}
+
+fn votes_by(division: Int, candidates: [Candidate]) -> List<Int> {
+  candidates
+    .flat_map(candidate => candidate.votes)
+    .filter(vote => vote.division == division)
+    .map(vote => vote.position)
+}
+
+fn plain_ruled_votes(agreed: Consensus, judged: Ruling, cut: Int) -> List<Vote> fails Problem {
+  covered = agreed.candidates.filter(candidate => is_inside(candidate.position, judged.stretch))
+  var votes = List<Vote>()
+  for division in 0..agreed.division_count {
+    freed = Division(agreed.length, votes_by(division, covered))
+    for pair in compare(freed, Division(agreed.length, judged.cuts), agreed.tolerance).pairs {
+      if pair.second == cut { votes.push(Vote { division, position: pair.first }) }
+    }
+  }
+
+  votes
+}
+
+fn plain_final_cuts(agreed: Consensus, rulings: [Ruling]) -> List<FinalCut> fails Problem {
+  var cuts = List<FinalCut>()
+  for position in 1..agreed.length {
+    if rulings.first_where(one => is_inside(position, one.stretch)) is some(judged) {
+      if not judged.cuts.has(position) { continue }
+      cuts.push(FinalCut {
+        position,
+        basis: :ruled,
+        votes: plain_ruled_votes(agreed, judged, position),
+      })
+    } else if agreed.accepted().first_where(one => one.position == position) is some(candidate) {
+      cuts.push(FinalCut { position, basis: :voted, votes: candidate.votes })
+    }
+  }
+
+  cuts
+}
+
+fn plain_outcome(agreed: Consensus, rulings: [Ruling], cuts: [FinalCut], vote: Vote) -> Outcome {
+  if cuts.any(cut => cut.votes.has(vote)) { return :upheld }
+  candidate = agreed.candidates.first_where(one => one.votes.has(vote)) else panic("a lost cut")
+  if is_ruled_on(candidate.position, rulings) { return :overruled }
+  expect candidate.support() < agreed.min_support
+  :outvoted
+}
+
+fn plain_open_disputes(
+  agreed: Consensus,
+  rulings: [Ruling],
+  cuts: [FinalCut],
+) -> List<OpenDispute> {
+  contested = agreed.candidates.filter(candidate => candidate.support() < agreed.division_count)
+  var is_reached = List.filled(agreed.length + 1, false)
+  for candidate in contested {
+    for step in [-1, 1] {
+      for distance in 0..=agreed.tolerance {
+        position = candidate.position + step * distance
+        if position == 0 or position == agreed.length or is_ruled_on(position, rulings) { break }
+        is_reached[position] = true
+      }
+    }
+  }
+
+  var disputes = List<OpenDispute>(), start = 0
+  for end in 1..=agreed.length {
+    if is_reached[end] { continue }
+    stretch = Stretch { start, end }
+    start = end
+    candidates = contested.filter(candidate => is_inside(candidate.position, stretch))
+    if candidates.is_empty() { continue }
+    disputes.push(OpenDispute {
+      stretch,
+      candidates,
+      disagreements: candidates.sum(one => one.support() * (agreed.division_count - one.support())),
+      standing_cuts: cuts.map(cut => cut.position).filter(cut => is_inside(cut, stretch)),
+    })
+  }
+
+  disputes.sorted_by(open => (-open.disagreements, open.stretch.start))
+}
+
+fn check_against_plain(divisions: [Division], agreed: Consensus, rulings: [Ruling]) {
+  settled = agreed.settle(rulings)
+  cuts = plain_final_cuts(agreed, rulings)
+  expect settled.final_cuts == cuts
+  expect settled.division() == Division(agreed.length, cuts.map(cut => cut.position))
+  expect settled.open_disputes == plain_open_disputes(agreed, rulings, cuts)
+  expect settled.accounts == List.filled_by(divisions.size, division => {
+    divisions[division].cuts.map(position => {
+      outcome = plain_outcome(agreed, rulings, cuts, Vote { division, position })
+      AccountEntry { position, outcome }
+    })
+  })
+}
+
+// What a judge does at one position.
+type Step = skip | cover | cut | start_afresh | cut_afresh
+
+// Takes the steps at positions 1, 2 and so on, repeating them to the end of the list. Rulings and
+// their cuts come out last first.
+fn rulings_by(steps: [Step], length: Int) -> List<Ruling> {
+  var rulings = List<Ruling>()
+  if steps.is_empty() { return rulings }
+  for position in 1..length {
+    step = steps[(position - 1) % steps.size]
+    if step is :skip { continue }
+    if step is :start_afresh | :cut_afresh or rulings.first()?.stretch.end != position {
+      rulings.insert(0, ruling(position - 1, position))
+    }
+
+    rulings[0].stretch.end += 1
+    if step is :cut | :cut_afresh { rulings[0].cuts.insert(0, position) }
+  }
+
+  rulings
+}
+
+test "a settlement agrees with the plain version" (sizes: [List<PieceSize>; 4], steps: List<Step>) {
+  divisions = divisions_after(sizes)
+  agreed = consensus(divisions, each(0, 1, 3, 1000), each(2, 4))
+  check_against_plain(divisions, agreed, rulings_by(steps, agreed.length))
+}
+
+test "any rulings on any three divisions of 4 items agree with the plain version" {
+  rulings = rulings_by([each(:skip, :cover, :cut), each(Step.all), each(Step.all)], 4)
+  for bits in 0..1 << 9 {
+    divisions = List.filled_by(3, k => Division(4, cuts_of_bits((bits >> (3 * k)) & 7)))
+    check_against_plain(divisions, consensus(divisions, 1, 2), rulings)
+  }
+}
+
+// What has to hold, whatever the plain version says.
+
+test "a ruling changes no final cut elsewhere, nor its votes" (
+  sizes: [List<PieceSize>; 4],
+  steps: List<Step>,
+) {
+  agreed = consensus(divisions_after(sizes), each(1, 3), 2)
+  rulings = rulings_by(steps, agreed.length)
+  cuts = agreed.settle(rulings).final_cuts
+  for judged in rulings.first_items(5) {
+    before = agreed.settle(rulings.filter(other => other != judged)).final_cuts
+    expect cuts.filter(cut => not is_inside(cut.position, judged.stretch))
+      == before.filter(cut => not is_inside(cut.position, judged.stretch))
+    expect cuts.map(cut => cut.position).filter(cut => is_inside(cut, judged.stretch))
+      == judged.cuts.sorted()
+  }
+}
+
+test "a cut is a vote for one final cut within the tolerance if it's upheld, and otherwise for none" (
+  sizes: [List<PieceSize>; 4],
+  steps: List<Step>,
+) {
+  agreed = consensus(divisions_after(sizes), each(1, 3), 2)
+  settled = agreed.settle(rulings_by(steps, agreed.length))
+  for cut in settled.final_cuts {
+    expect cut.votes.all(vote => (vote.position - cut.position).abs() <= agreed.tolerance)
+  }
+
+  votes = settled.final_cuts.flat_map(cut => cut.votes)
+  for division, account in settled.accounts {
+    expect votes.filter(vote => vote.division == division).map(vote => vote.position).sorted()
+      == account.filter(entry => entry.outcome is :upheld).map(entry => entry.position)
+  }
+}
+
+test "confirming every open dispute leaves none open, and moves no cut" (
+  sizes: [List<PieceSize>; 4],
+  steps: List<Step>,
+) {
+  agreed = consensus(divisions_after(sizes), each(0, 1, 3), 2)
+  rulings = rulings_by(steps, agreed.length)
+  settled = agreed.settle(rulings)
+  confirmed = agreed.settle(
+    rulings + settled.open_disputes.map(open => Ruling {
+      stretch: open.stretch,
+      cuts: open.standing_cuts,
+    })
+  )
+  expect confirmed.open_disputes == [] and confirmed.division() == settled.division()
+}
+
+test "with no rulings, the division and the disputes are the consensus's own" (
+  sizes: [List<PieceSize>; 4],
+) {
+  agreed = consensus(divisions_after(sizes), each(0, 1, 3), 2)
+  settled = agreed.settle([])
+  expect settled.division() == agreed.division()
+  expect settled.open_disputes.map(open => (open.stretch, open.candidates, open.disagreements))
+    == agreed.disputes().map(own => (own.stretch, own.candidates, own.disagreements))
+}
+
+test "shuffling the rulings and their cuts changes nothing" (
+  sizes: [List<PieceSize>; 4],
+  steps: List<Step>,
+  seed: u64,
+) {
+  agreed = consensus(divisions_after(sizes), 1, 2)
+  rulings = rulings_by(steps, agreed.length)
+  var shuffled = copy rulings, rng = random.new(seed)
+  rng.shuffle(edit shuffled)
+  for edit judged in shuffled { rng.shuffle(edit judged.cuts) }
+  expect agreed.settle(shuffled) == agreed.settle(rulings)
 }
