@@ -63,6 +63,25 @@ pub fn best_pairs(a: [Int], b: [Int], tolerance: Int) -> List<Pair> {
   pairs
 }
 
+// Gives the same pairs as `best_pairs`, but spends no time on the cuts of `many` that have no
+// partner within the tolerance.
+pub fn best_pairs_for_few(few: [Int], many: [Int], tolerance: Int) -> List<Pair> {
+  best_pairs(few, within_reach(few, many, tolerance), tolerance)
+}
+
+// Returns the cuts of `b` that are within the tolerance of one of `a`.
+fn within_reach(a: [Int], b: [Int], tolerance: Int) -> List<Int> {
+  var near = List<Int>(), done = 0
+  for cut in a {
+    start = b.partition_point(other => cut - other > tolerance)
+    end = b.partition_point(other => other - cut <= tolerance)
+    near.extend(b[max(start, done)..end])
+    done = end
+  }
+
+  near
+}
+
 // The entry for the gap after a[..i] and b[..j] is at i + j, which no other gap shares.
 fn fill_table(a: [Int], b: [Int], tolerance: Int) -> List<Best> {
   proved require can_pair(a, b, tolerance)

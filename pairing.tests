@@ -120,3 +120,11 @@ test "pairing out of order would do no better" {
     }
   }
 }
+
+test "leaving out the cuts with no partner changes no pairing of 7 items, even in a tie" {
+  tolerance = each(0, 1, 2)
+  for bits in 0..1 << 12 {
+    (a, b) = (cuts_of_bits(bits & 63), cuts_of_bits(bits >> 6))
+    expect best_pairs_for_few(a, b, tolerance) == best_pairs(a, b, tolerance)
+  }
+}

@@ -9,7 +9,7 @@ fn Consensus.ruled_cuts(self, ruling: Ruling) -> List<FinalCut> {
   var voters = freed.map(vote => vote.division)
   voters.dedup()
   for division in voters {
-    for pair in pairing.best_pairs(cuts_from(freed, division), ruling.cuts, @tolerance) {
+    for pair in pairing.best_pairs_for_few(cuts_from(freed, division), ruling.cuts, @tolerance) {
       at = ruling.cuts.partition_point(cut => cut < pair.second)
       cuts[at].votes.push(Vote { division, position: pair.first })
     }
