@@ -19,6 +19,12 @@ pub type Consensus {
   claim every j in 0..@candidates.size {
     every i in 0..j { @candidates[i].position < @candidates[j].position }
   }
+  claim every candidate in @candidates {
+    are_sound_votes(candidate.votes, candidate.position, @length, @division_count, @tolerance)
+  }
+  claim every j in 0..@candidates.size {
+    every i in 0..j { share_no_vote(@candidates[i], @candidates[j]) }
+  }
 
 pub Consensus is Equal
 
@@ -79,3 +85,21 @@ pub fn Consensus.division(self) -> Division {
 }
 
 spec fn cuts_of(divisions: [Division]) -> [List<Int>] { divisions.map(division => division.cuts) }
+
+// The votes are inside the list and within the tolerance, and in the order of their divisions.
+spec fn are_sound_votes(
+  votes: [Vote],
+  position: Int,
+  length: Int,
+  division_count: Int,
+  tolerance: Int,
+) -> Bool {
+  (every vote in votes {
+    0 <= vote.division < division_count
+      and 0 < vote.position < length
+      and apart(vote.position, position) <= tolerance
+  })
+    and every j in 0..votes.size {
+      every i in 0..j { votes[i].division < votes[j].division }
+    }
+}

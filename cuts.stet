@@ -13,12 +13,15 @@ part proofs/fractions
 part proofs/order
 part proofs/order_of_disputes
 part proofs/reports
+part proofs/ruled_votes
+part proofs/settlement
 part proofs/support
 part proofs/swap
 
 import ./pairing
 import ./rules {
   apart, is_best_pairing, is_counted, is_fair_count, is_in_order, is_mirror, is_rising,
+  share_no_vote,
 }
 import ./turns {
   after_turn, is_left, is_strongest_first, is_whole_count, left_after, standing, took_turns,

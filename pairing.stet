@@ -10,7 +10,9 @@
 
 part proofs/pairing
 
-import ./rules { Worth, apart, are_cuts, is_best_pairing, is_better, is_mirror, is_pairing, worth }
+import ./rules {
+  Worth, apart, are_cuts, is_best_pairing, is_better, is_mirror, is_pairing, is_rising, worth,
+}
 
 // The positions of two cuts that mean the same thing, one from each division.
 pub data Pair { first: Int, second: Int }
@@ -66,13 +68,26 @@ pub fn best_pairs(a: [Int], b: [Int], tolerance: Int) -> List<Pair> {
 // Gives the same pairs as `best_pairs`, but spends no time on the cuts of `many` that have no
 // partner within the tolerance.
 pub fn best_pairs_for_few(few: [Int], many: [Int], tolerance: Int) -> List<Pair> {
-  best_pairs(few, within_reach(few, many, tolerance), tolerance)
+  proved require can_pair(few, many, tolerance)
+  claim result == plain_pairs(few, many, tolerance, few.size, many.size)
+  claim is_best_pairing(result, few, many, tolerance) by { plain_is_best(few, many, tolerance) }
+
+  near = within_reach(few, many, tolerance)
+  proof far_cuts_change_nothing(few, many, near, tolerance, few.size, many.size, near.size)
+  best_pairs(few, near, tolerance)
 }
 
 // Returns the cuts of `b` that are within the tolerance of one of `a`.
 fn within_reach(a: [Int], b: [Int], tolerance: Int) -> List<Int> {
+  proved require can_pair(a, b, tolerance)
+  claim has_all_partners(result, a, b, tolerance)
+
   var near = List<Int>(), done = 0
-  for cut in a {
+  for at, cut in a {
+    invariant 0 <= done <= b.size and has_all_partners(near, a[..at], b, tolerance)
+    invariant every k in 0..b.size { (k < done) == (at > 0 and b[k] <= a[at - 1] + tolerance) }
+    invariant every other in near { at > 0 and other <= a[at - 1] + tolerance }
+
     start = b.partition_point(other => cut - other > tolerance)
     end = b.partition_point(other => other - cut <= tolerance)
     near.extend(b[max(start, done)..end])

@@ -34,103 +34,222 @@ spec fn differ_inside(divisions: [Division], stretch: Stretch) -> Bool {
 
 // What stays true while the disputes are gathered, one candidate at a time.
 
-spec fn Consensus.start_around(self, at: Int) -> Int {
-  if 0 <= at < @candidates.size { max(@candidates[at].position - 1 - @tolerance, 0) } else { 0 }
-}
-
-spec fn Consensus.end_around(self, at: Int) -> Int {
-  if 0 <= at < @candidates.size {
-    min(@candidates[at].position + 1 + @tolerance, @length)
-  } else {
-    0
-  }
-}
-
 spec fn Consensus.weight(self, candidate: Candidate) -> Int {
   candidate.votes.size * (@division_count - candidate.votes.size)
 }
 
+// Whether the candidate at this index is contested, and reaches just the positions in the stretch.
+spec fn Consensus.has_reach(self, at: Int, reach: Stretch, rulings: [Ruling]) -> Bool {
+  0 <= at < @candidates.size
+    and @is_contested(@candidates[at])
+    and 0 <= reach.start < @candidates[at].position < reach.end <= @length
+    and every position: Int {
+      @reaches(@candidates[at], position, rulings) == reach.holds(position)
+    }
+}
+
 // Whether these are the disputes of the first `count` candidates, in the order of the list.
-spec fn Consensus.are_disputes_so_far(self, disputes: [Dispute], count: Int) -> Bool {
+spec fn Consensus.are_disputes_so_far(
+  self,
+  disputes: [Dispute],
+  count: Int,
+  rulings: [Ruling],
+) -> Bool {
   0 <= count <= @candidates.size
     and (every j in 0..disputes.size {
       every i in 0..j { disputes[i].stretch.end <= disputes[j].stretch.start }
     })
     and (every dispute in disputes {
-      0 <= dispute.stretch.start <= @start_around(count - 1)
-        and dispute.stretch.start < dispute.stretch.end <= @end_around(count - 1)
-        and dispute.disagreements > 0
+      0 <= dispute.stretch.start < dispute.stretch.end <= @length and dispute.disagreements > 0
     })
-    and (every dispute in disputes { @is_dispute(dispute, @candidates[..count]) })
-    and every at in 0..count {
-      if @is_contested(@candidates[at]) {
+    and (every dispute in disputes { @is_dispute(dispute, @candidates[..count], rulings) })
+    and (every at in 0..count {
+      if @is_contested(@candidates[at]) and not is_covered(@candidates[at].position, rulings) {
         is_inside_one(disputes, @candidates[at].position)
-          and @end_around(at) <= disputes[disputes.size - 1].stretch.end
+      }
+    })
+    and every position: Int {
+      if @is_in_doubt(position, @candidates[..count], rulings) {
+        disputes.size > 0 and position < disputes[disputes.size - 1].stretch.end
       }
     }
 }
 
-proof fn dispute_is_untouched(found: Consensus, dispute: Dispute, at: Int) {
-  require 0 <= at < found.candidates.size, found.is_dispute(dispute, found.candidates[..at])
-  require not found.is_contested(found.candidates[at])
-    or dispute.stretch.end <= found.start_around(at)
-  claim found.is_dispute(dispute, found.candidates[..at + 1])
+proof fn doubt_grows(found: Consensus, at: Int, rulings: [Ruling]) {
+  require 0 <= at < found.candidates.size
+  claim every position: Int {
+    found.is_in_doubt(position, found.candidates[..at + 1], rulings)
+      == (found.is_in_doubt(position, found.candidates[..at], rulings)
+        or (found.is_contested(found.candidates[at])
+          and found.reaches(found.candidates[at], position, rulings)))
+  }
 }
 
-proof fn far_cut_starts_another(found: Consensus, before: [Dispute], after: [Dispute], at: Int) {
-  require found.are_disputes_so_far(before, at), at < found.candidates.size
-  require found.is_contested(found.candidates[at])
-  require before.size == 0 or before[before.size - 1].stretch.end <= found.start_around(at)
+proof fn dispute_is_untouched(found: Consensus, dispute: Dispute, at: Int, rulings: [Ruling]) {
+  require 0 <= at < found.candidates.size,
+    found.is_dispute(dispute, found.candidates[..at], rulings)
+  require not found.is_contested(found.candidates[at])
+    or is_covered(found.candidates[at].position, rulings)
+    or (dispute.stretch.end <= found.candidates[at].position
+      and not found.reaches(found.candidates[at], dispute.stretch.end, rulings))
+  claim found.is_dispute(dispute, found.candidates[..at + 1], rulings)
+
+  doubt_grows(found, at, rulings)
+  prove found.candidates[..at + 1] == found.candidates[..at] + [found.candidates[at]]
+  if dispute.stretch.holds(found.candidates[at].position) {
+    prove found.is_in_doubt(found.candidates[at].position, found.candidates[..at], rulings)
+    prove not found.is_contested(found.candidates[at])
+  }
+}
+
+proof fn closed_cut_changes_nothing(
+  found: Consensus,
+  disputes: [Dispute],
+  at: Int,
+  rulings: [Ruling],
+) {
+  require found.are_disputes_so_far(disputes, at, rulings), at < found.candidates.size
+  require not found.is_contested(found.candidates[at])
+    or is_covered(found.candidates[at].position, rulings)
+  claim found.are_disputes_so_far(disputes, at + 1, rulings)
+
+  doubt_grows(found, at, rulings)
+  prove every dispute in disputes {
+    found.is_dispute(dispute, found.candidates[..at + 1], rulings)
+  } by {
+    dispute_is_untouched(found, dispute, at, rulings)
+  }
+}
+
+// A later candidate's reach neither starts nor ends before an earlier dispute does.
+proof fn reach_moves_on(
+  found: Consensus,
+  dispute: Dispute,
+  at: Int,
+  reach: Stretch,
+  rulings: [Ruling],
+) {
+  require found.has_reach(at, reach, rulings),
+    found.is_dispute(dispute, found.candidates[..at], rulings)
+  require dispute.disagreements > 0
+  claim dispute.stretch.start <= reach.start and dispute.stretch.end <= reach.end
+
+  prove dispute.candidates.size > 0
+
+  earlier = dispute.candidates[0]
+  prove found.candidates[..at].has(earlier)
+    and found.is_contested(earlier)
+    and dispute.stretch.holds(earlier.position)
+  prove not found.is_in_doubt(dispute.stretch.start, found.candidates[..at], rulings)
+  prove not found.reaches(earlier, dispute.stretch.start, rulings)
+  prove not found.reaches(found.candidates[at], dispute.stretch.start, rulings)
+  prove not found.reaches(found.candidates[at], reach.end, rulings)
+  prove found.reaches(found.candidates[at], found.candidates[at].position, rulings)
+  prove not found.is_in_doubt(reach.end, found.candidates[..at], rulings)
+}
+
+proof fn far_cut_starts_another(
+  found: Consensus,
+  before: [Dispute],
+  after: [Dispute],
+  at: Int,
+  reach: Stretch,
+  rulings: [Ruling],
+) {
+  require found.are_disputes_so_far(before, at, rulings), found.has_reach(at, reach, rulings)
+  require before.size == 0 or before[before.size - 1].stretch.end <= reach.start
   require after.size == before.size + 1, after[..before.size] == before
-  require after[before.size].stretch.start == found.start_around(at)
-  require after[before.size].stretch.end == found.end_around(at)
+  require after[before.size].stretch == reach
   require after[before.size].candidates == [found.candidates[at]]
   require after[before.size].disagreements == found.weight(found.candidates[at])
-  claim found.are_disputes_so_far(after, at + 1)
+  claim found.are_disputes_so_far(after, at + 1, rulings)
 
-  prove every dispute in before { found.is_dispute(dispute, found.candidates[..at + 1]) } by {
-    dispute_is_untouched(found, dispute, at)
+  doubt_grows(found, at, rulings)
+  prove every dispute in before {
+    found.is_dispute(dispute, found.candidates[..at + 1], rulings)
+  } by {
+    dispute_is_untouched(found, dispute, at, rulings)
   }
 
-  start = found.start_around(at)
-  end = found.end_around(at)
+  prove found.candidates[..at + 1] == found.candidates[..at] + [found.candidates[at]]
+  none_lie_past(found, at, reach.start, reach, rulings)
   filter_none(
     found.candidates[..at],
-    candidate => found.is_contested(candidate) and start < candidate.position < end,
+    candidate => found.is_contested(candidate) and reach.start < candidate.position < reach.end,
   )
+  prove found.is_dispute(after[before.size], found.candidates[..at + 1], rulings)
 }
 
-proof fn close_cut_joins_the_last(found: Consensus, before: [Dispute], after: [Dispute], at: Int) {
-  require found.are_disputes_so_far(before, at), at < found.candidates.size
-  require found.is_contested(found.candidates[at])
-  require before.size > 0, found.start_around(at) < before[before.size - 1].stretch.end
-  require after.size == before.size, after[..before.size - 1] == before[..before.size - 1]
-  require is_joined(found, before[before.size - 1], after[before.size - 1], at)
-  claim found.are_disputes_so_far(after, at + 1)
+// If no position from `from` on is in doubt yet, the reach holds no earlier contested candidate
+// there.
+proof fn none_lie_past(found: Consensus, at: Int, from: Int, reach: Stretch, rulings: [Ruling]) {
+  require found.has_reach(at, reach, rulings), reach.start <= from
+  require every position: Int {
+    if found.is_in_doubt(position, found.candidates[..at], rulings) { position < from }
+  }
 
-  prove every dispute in before[..before.size - 1] {
-    found.is_dispute(dispute, found.candidates[..at + 1])
+  claim every candidate in found.candidates[..at] {
+    if found.is_contested(candidate) {
+      candidate.position < from or candidate.position <= reach.start
+    }
+  }
+
+  prove every candidate in found.candidates[..at] {
+    if found.is_contested(candidate) and reach.start < candidate.position {
+      candidate.position < from
+    }
   } by {
-    dispute_is_untouched(found, dispute, at)
+    prove found.reaches(found.candidates[at], candidate.position, rulings)
+    prove found.reaches(candidate, candidate.position, rulings)
+    prove found.is_in_doubt(candidate.position, found.candidates[..at], rulings)
+  }
+}
+
+proof fn close_cut_joins_the_last(
+  found: Consensus,
+  before: [Dispute],
+  after: [Dispute],
+  at: Int,
+  reach: Stretch,
+  rulings: [Ruling],
+) {
+  require found.are_disputes_so_far(before, at, rulings), found.has_reach(at, reach, rulings)
+  require before.size > 0, reach.start < before[before.size - 1].stretch.end
+  require after.size == before.size, after[..before.size - 1] == before[..before.size - 1]
+  require is_joined(found, before[before.size - 1], after[before.size - 1], at, reach)
+  claim found.are_disputes_so_far(after, at + 1, rulings)
+
+  last = before[before.size - 1]
+  doubt_grows(found, at, rulings)
+  reach_moves_on(found, last, at, reach, rulings)
+  prove every dispute in before[..before.size - 1] {
+    found.is_dispute(dispute, found.candidates[..at + 1], rulings)
+  } by {
+    dispute_is_untouched(found, dispute, at, rulings)
   }
 
   prove found.candidates[..at + 1] == found.candidates[..at] + [found.candidates[at]]
 
-  last = before[before.size - 1]
   start = last.stretch.start
-  end = found.end_around(at)
+  none_lie_past(found, at, last.stretch.end, reach, rulings)
   filter_same(
     found.candidates[..at],
     candidate => found.is_contested(candidate) and start < candidate.position < last.stretch.end,
-    candidate => found.is_contested(candidate) and start < candidate.position < end,
+    candidate => found.is_contested(candidate) and start < candidate.position < reach.end,
   )
-  prove found.is_dispute(after[before.size - 1], found.candidates[..at + 1])
+  prove found.is_dispute(after[before.size - 1], found.candidates[..at + 1], rulings)
 }
 
-spec fn is_joined(found: Consensus, before: Dispute, after: Dispute, at: Int) -> Bool {
+spec fn is_joined(
+  found: Consensus,
+  before: Dispute,
+  after: Dispute,
+  at: Int,
+  reach: Stretch,
+) -> Bool {
   0 <= at < found.candidates.size
     and after.stretch.start == before.stretch.start
-    and after.stretch.end == found.end_around(at)
+    and after.stretch.end == reach.end
     and after.candidates == before.candidates + [found.candidates[at]]
     and after.disagreements == before.disagreements + found.weight(found.candidates[at])
 }

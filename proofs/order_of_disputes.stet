@@ -48,7 +48,7 @@ spec fn Consensus.has_disputes(self, disputes: [Dispute]) -> Bool {
     every i in 0..j { is_listed_before(disputes[i], disputes[j]) }
   })
     and (every dispute in disputes {
-      dispute.disagreements > 0 and @is_dispute(dispute, @candidates)
+      dispute.disagreements > 0 and @is_dispute(dispute, @candidates, [])
     })
     and every candidate in @candidates {
       if @is_contested(candidate) { is_inside_one(disputes, candidate.position) }
@@ -84,7 +84,7 @@ proof fn disputes_are_alike(one: Consensus, other: Consensus, ours: [Dispute], t
 // positions are in doubt, so they have the same edges.
 proof fn twin_is_found(one: Consensus, other: Consensus, dispute: Dispute, theirs: [Dispute]) {
   require are_alike(one, other), other.has_disputes(theirs)
-  require dispute.disagreements > 0, one.is_dispute(dispute, one.candidates)
+  require dispute.disagreements > 0, one.is_dispute(dispute, one.candidates, [])
   claim any twin in theirs { is_same_dispute(dispute, twin) }
 
   prove dispute.candidates.size > 0
@@ -93,14 +93,15 @@ proof fn twin_is_found(one: Consensus, other: Consensus, dispute: Dispute, their
   prove one.candidates.has(dispute.candidates[0]) and one.is_contested(dispute.candidates[0])
   prove is_inside_one(theirs, cut)
   prove every position: Int {
-    one.is_in_doubt(position, one.candidates) == other.is_in_doubt(position, other.candidates)
+    one.is_in_doubt(position, one.candidates, [])
+      == other.is_in_doubt(position, other.candidates, [])
   }
 
   if theirs.first_where(twin => twin.stretch.start < cut < twin.stretch.end) is some(twin) {
-    prove not one.is_in_doubt(dispute.stretch.start, one.candidates)
-      and not one.is_in_doubt(dispute.stretch.end, one.candidates)
-    prove not other.is_in_doubt(twin.stretch.start, other.candidates)
-      and not other.is_in_doubt(twin.stretch.end, other.candidates)
+    prove not one.is_in_doubt(dispute.stretch.start, one.candidates, [])
+      and not one.is_in_doubt(dispute.stretch.end, one.candidates, [])
+    prove not other.is_in_doubt(twin.stretch.start, other.candidates, [])
+      and not other.is_in_doubt(twin.stretch.end, other.candidates, [])
     prove twin.stretch == dispute.stretch
     same_are_contested(one, other, one.candidates, other.candidates, dispute.stretch)
     prove is_same_dispute(dispute, twin)

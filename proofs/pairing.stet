@@ -161,6 +161,46 @@ pub proof fn plain_is_symmetric(a: [Int], b: [Int], tolerance: Int, i: Int, j: I
   }
 }
 
+// Whether `near` has some of b's cuts in order, and among them all that could have a partner in
+// `a`.
+spec fn has_all_partners(near: [Int], a: [Int], b: [Int], tolerance: Int) -> Bool {
+  is_rising(near) and (every other in near { b.has(other) }) and every cut in a {
+    every other in b {
+      if apart(cut, other) <= tolerance { near.has(other) }
+    }
+  }
+}
+
+// Here near[..k] is what's kept of b[..j].
+proof fn far_cuts_change_nothing(
+  a: [Int],
+  b: [Int],
+  near: [Int],
+  tolerance: Int,
+  i: Int,
+  j: Int,
+  k: Int,
+) {
+  require can_pair(a, b, tolerance), are_cuts(near), has_all_partners(near, a, b, tolerance)
+  require 0 <= i <= a.size, 0 <= j <= b.size, 0 <= k <= near.size
+  require every at in 0..near.size { (at < k) == (j > 0 and near[at] <= b[j - 1]) }
+  decreases i + j
+  claim plain_worth(a, near, tolerance, i, k) == plain_worth(a, b, tolerance, i, j)
+  claim plain_pairs(a, near, tolerance, i, k) == plain_pairs(a, b, tolerance, i, j)
+
+  if i > 0 and j > 0 {
+    far_cuts_change_nothing(a, b, near, tolerance, i - 1, j, k)
+    if k > 0 and near[k - 1] == b[j - 1] {
+      far_cuts_change_nothing(a, b, near, tolerance, i, j - 1, k - 1)
+      far_cuts_change_nothing(a, b, near, tolerance, i - 1, j - 1, k - 1)
+    } else {
+      prove not near.has(b[j - 1])
+      prove apart(a[i - 1], b[j - 1]) > tolerance
+      far_cuts_change_nothing(a, b, near, tolerance, i, j - 1, k)
+    }
+  }
+}
+
 // What the table holds.
 
 spec fn at_gap(a: [Int], b: [Int], i: Int, j: Int) -> Bool {
