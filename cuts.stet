@@ -15,6 +15,7 @@ part proofs/order_of_disputes
 part proofs/reports
 part proofs/ruled_votes
 part proofs/settlement
+part proofs/settlement_rules
 part proofs/support
 part proofs/swap
 

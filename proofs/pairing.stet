@@ -133,7 +133,7 @@ proof fn plain_is_a_pairing(a: [Int], b: [Int], tolerance: Int, i: Int, j: Int) 
   }
 }
 
-proof fn plain_is_best(a: [Int], b: [Int], tolerance: Int) {
+pub proof fn plain_is_best(a: [Int], b: [Int], tolerance: Int) {
   require can_pair(a, b, tolerance)
 
   spec pairs = plain_pairs(a, b, tolerance, a.size, b.size)
