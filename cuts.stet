@@ -10,6 +10,7 @@ part division, comparison, differences, scores, consensus, disputes
 part rulings, settlement, ruled_votes, accounts
 part proofs/disputes
 part proofs/fractions
+part proofs/judging
 part proofs/order
 part proofs/order_of_disputes
 part proofs/reports
