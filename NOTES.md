@@ -25,7 +25,7 @@ None.
 
 ### Consensuses
 - A division supports a cut if it has one within the tolerance that isn't counted for another cut.
-- The strongest candidate goes first, even where that loses a cut that everyone marked. A ruling can put it back.
+- The strongest candidate goes first, even where that loses a cut that everyone marked.
 - Among consensus candidates with equal support, the one whose votes are the least total distance away is taken first, and then the earlier one.
 - If two of a division's cuts are equally near a candidate, the earlier one votes for it.
 - Two votes for one candidate may be up to twice the tolerance apart, since each is measured from the candidate.
@@ -35,11 +35,6 @@ None.
 - A dispute weighs all its candidates together, so one person's run of stray cuts can outrank an even split over one cut.
 
 ### Settlements
-- A ruling covers the positions strictly inside its stretch, and the candidates there. The final cuts are the rulings' cuts, and the accepted candidates that no ruling covers.
-- A covered candidate frees all its votes for its ruling, even those outside the stretch. Any other keeps all its votes, even those inside a ruling.
-- Each division's freed votes are paired with the ruling's cuts as `compare` would pair them. A ruled cut stands even with no votes.
-- A division's cut is upheld if it's a vote for a final cut, overruled if it was freed and not paired, and otherwise outvoted.
-- Open disputes are made like any others, from the contested candidates that no ruling covers, but a candidate's reach stops short of the first covered position on each side. Ruling on them all with their standing cuts leaves none open and moves no cut.
-- With no rulings, the final division and the disputes are the consensus's own. The order of the rulings changes nothing in a settlement.
-- A ruling is refused if its stretch leaves the list or covers no position, if it repeats a cut or has one that it doesn't cover, or if it covers a position that another does.
-- A refusal names a ruling by its index, from 0, in the list that was given. It's the first with a fault of its own, and overlaps are only reported when there's no such fault.
+- If several rulings are at fault, the `Problem` names the first in the given list that has a fault of its own, counting from 0. An overlap is only reported when there's no such fault.
+- Two rulings' stretches may share one item, as 10..20 and 19..30 do, since they cover no position in common.
+- Confirming a standing cut makes it a ruled one, and pairs its votes afresh. So its votes, and the accounts, may change though no cut moves.

@@ -1,10 +1,10 @@
 # cuts
-Compares two divisions of the same list into consecutive pieces, and builds a consensus from several. Use it when people or programs mark the scenes of a transcript, say, and a cut that's off by a line should still count.
+Compares two divisions of the same list into consecutive pieces, builds a consensus from several, and settles its disputes by a judge's rulings. Use it when people or programs mark the scenes of a transcript, say, and a cut that's off by a line should still count.
 
 Add it to your project with `stet add PATH/TO/THIS/FOLDER local/cuts`.
 
 ```stet
-import local/cuts { Division }
+import local/cuts { Division, Ruling, Stretch }
 
 fn main() {
   // A cut's position is the number of items before it. This list has 100.
@@ -45,7 +45,7 @@ A score is a `Fraction` in lowest terms, with `==`, `is_less_than` and `to_float
 ## A consensus of several
 `consensus(divisions, tolerance, min_support)` groups all the cuts into `candidates`. It repeatedly takes the position, among those where someone cut, at which the most divisions have an unused cut within the tolerance. Each of them votes with its nearest one, which is then used up. So the strongest candidate wins, even where two weaker ones could have shared its votes, and two divisions may have fewer consensus cuts than `compare` has pairs.
 
-That matters where a piece is only a few tolerances long, since its two ends can become one cut. With a tolerance of 1, the unanimous consensus of [10, 11], [11, 12] and [11, 12] is just [11]. The leftover cuts show up in `disputes()`.
+That matters where a piece is only a few tolerances long, since its two ends can become one cut. With a tolerance of 1, the unanimous consensus of [10, 11], [11, 12] and [11, 12] is just [11]. The leftover cuts show up in `disputes()`, and a ruling can put the lost one back.
 
 | A `Consensus` has | Which is |
 |-|-|
@@ -53,8 +53,40 @@ That matters where a piece is only a few tolerances long, since its two ends can
 | `accepted()`, `division()` | The candidates that have `min_support`, and the `Division` that they make |
 | `disputes()` | The stretches around the candidates that not everyone supports. The one with the most `disagreements` comes first, where each candidate adds its supporters times the other divisions |
 
+## Settling the disputes
+A judge reads a disputed stretch, and gives a `Ruling`: the stretch, and the cuts that belong in it, in any order and perhaps none. `settle(rulings)` applies all the rulings so far, and says what's still open. This goes on from the example above:
+
+```stet
+// The judge puts one cut in 78..88, at 84, and finds none in 43..47.
+var rulings: List<Ruling> = [
+  Ruling { stretch: Stretch { start: 78, end: 88 }, cuts: [84] },
+  Ruling { stretch: Stretch { start: 43, end: 47 }, cuts: [] },
+]
+
+// Only 18..22 is still open. The judge confirms the cuts that stand there, which are none.
+for open in agreed.settle(rulings).open_disputes {
+  rulings.push(Ruling { stretch: open.stretch, cuts: open.standing_cuts })
+}
+
+settled = agreed.settle(rulings)
+Console.print("{settled.open_disputes.size} {settled.division().cuts}")  // 0 [12, 30, 60, 84]
+
+overruled = settled.accounts[0].filter(entry => entry.outcome is :overruled)
+Console.print("{overruled.map(entry => entry.position)}")  // Ann's [45, 80]
+```
+
+A ruling's stretch may be a dispute's, part of one, or any other. It covers the positions strictly between its start and end, and sets aside the candidates there, even unanimous ones. All their votes are freed for that ruling, even those outside the stretch, and each division's are paired with the ruling's cuts as `compare` would pair them. A ruled cut stands however few votes it gets. A candidate that isn't covered keeps all its votes, even those inside a ruling.
+
+| A `Settlement` has | Which is |
+|-|-|
+| `final_cuts`, `division()` | The rulings' cuts and the accepted candidates that no ruling covers, in order, and the `Division` that they make. Each has a `position`, its `votes`, and a `basis` of `:ruled` or `:voted` |
+| `accounts` | For each division, all its cuts in order, each with a `position` and an `outcome`. That's `:upheld` if it's a vote for a final cut, `:overruled` if it was freed and not paired, and otherwise `:outvoted` |
+| `open_disputes` | The disputes among the candidates that no ruling covers, made and ranked as above, except that a candidate's reach stops short of the first covered position on each side. Each also has `standing_cuts`, the positions of the final cuts inside it |
+
+`settle` fails with a `Problem` if a stretch goes outside the list or covers no position, if a ruling repeats a cut or has one that it doesn't cover, or if two rulings cover the same position, even where they agree. The `Problem` gives the index of the ruling at fault, or of both. So to change a decision, replace its ruling.
+
 ## Speed
-With a small tolerance, comparing two divisions of a million cuts took 0.2 s. A consensus of a million cuts took 1 to 3 s, whether they came from ten divisions or a thousand.
+With a small tolerance, comparing two divisions of a million cuts took 0.2 s. A consensus of a million cuts took 1 to 3 s, whether they came from ten divisions or a thousand. Settling such a consensus took 0.1 to 0.3 s, with no rulings, one for each dispute or one for the whole list.
 
 Memory is linear, but time also grows with the number of cuts within one tolerance of each other, and can be quadratic. Two clumps of 50,000 cuts, all within the tolerance, took 7 s to compare, and a consensus of three clumps of 8,000 took 18 s. So a crowd is slow with a wide tolerance: 1,000 people who each marked 1,000 scenes, up to a tolerance of 500 off, took over two minutes.
 
@@ -82,12 +114,23 @@ Disputes:
 - Every dispute has a cut that one division made and another didn't.
 - The most disputed comes first, and ties are in the order of the list.
 
+A settlement:
+- `settle` refuses just the rulings above, and never loops forever.
+- The final cuts are exactly the rulings' cuts and the accepted candidates that no ruling covers, in order. A voted cut has its candidate's votes, and a ruled one has just the freed votes that `compare` would pair with it.
+- A ruling has the last word on the positions that it covers. Adding one changes no final cut elsewhere, nor its votes.
+- Each division's account lists each of its cuts once, in order, with the outcome defined above. A cut is outvoted just when its candidate is neither covered nor accepted. No cut is a vote for two final cuts, or for one beyond the tolerance.
+- Every contested candidate is either covered or in exactly one open dispute. Those have the edges, candidates, disagreements, standing cuts and order given above, and hold no covered position.
+- Adding a ruling for every open dispute, with its standing cuts, is never refused, leaves none open and moves no cut.
+- With no rulings, the division and the disputes are the consensus's own. The order of the rulings changes nothing.
+
 ### Where the proofs stop
 They're about calls that return, and don't rule out a panic or limit time or memory. They take Stet's own heap, sorted map and sorts as given. Some indexes and sums are checked at run time, as are the arguments of `Fraction(numerator, denominator)`, which panics if the first is negative or the second isn't positive.
 
 ## What's only tested
 - Nothing overflows at the largest positions and tolerance, and a million cuts a side get the right answer.
 - Sharing the same cuts among thousands of divisions doesn't make a consensus much slower.
+- Settling takes seconds at most for 100,000 rulings, or for one ruling of 100,000 cuts over as many divisions.
+- The order of the cuts within a ruling changes nothing.
 - Pairing out of order would give no more matches and no less distance.
 - Supporters times the other divisions is the number of pairs of divisions that disagree.
-- Which `Problem` a refusal gives, the text of a `Problem` or a `Fraction`, and `to_float`.
+- Which `Problem` a refusal gives and which ruling it names, the text of a `Problem` or a `Fraction`, and `to_float`.

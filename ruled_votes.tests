@@ -45,3 +45,11 @@ test "pairing the largest positions at the largest tolerance doesn't overflow" {
   agreed = consensus_of(top, [[1], [top - 1]], top, 1)
   expect tally(agreed, [ruling(0, top, [top - 1])]) == [(top - 1, [1, top - 1])]
 }
+
+test "confirming the standing cuts pairs their votes afresh" {
+  crossed = consensus_of(20, [[10, 11], [11, 12], []], 2, 2)
+  [open] = crossed.settle([]).open_disputes else panic("not one dispute")
+  expect tally(crossed, []) == [(10, [10, 12]), (11, [11, 11])]
+  expect tally(crossed, [Ruling { stretch: open.stretch, cuts: open.standing_cuts }])
+    == [(10, [10, 11]), (11, [11, 12])]
+}

@@ -1,5 +1,6 @@
-// Three people mark the scene changes in a transcript of 100 lines.
-import cuts { Division }
+// Three people mark the scene changes in a transcript of 100 lines, and a judge settles
+// their disputes.
+import cuts { Consensus, Division, Ruling, Stretch }
 
 const line_count = 100
 const tolerance = 1
@@ -23,12 +24,29 @@ fn print_comparison(ann: Division, ben: Division) {
   }
 }
 
-fn print_consensus(divisions: [Division]) {
-  agreed = cuts.consensus(divisions, tolerance, min_support: 2)
+fn print_consensus(agreed: Consensus) {
   Console.print("At least two people cut at {agreed.division().cuts}")
   for dispute in agreed.disputes().first_items(2) {
     positions = dispute.candidates.map(candidate => candidate.position)
     Console.print("  look again at {dispute.stretch.start}..{dispute.stretch.end}, for {positions}")
+  }
+}
+
+// The judge moves one cut, strikes out another, and confirms whatever is still open.
+fn print_settlement(agreed: Consensus, names: [Str]) {
+  var rulings: List<Ruling> = [
+    Ruling { stretch: Stretch { start: 78, end: 88 }, cuts: [84] },
+    Ruling { stretch: Stretch { start: 43, end: 47 }, cuts: [] },
+  ]
+  for open in agreed.settle(rulings).open_disputes {
+    rulings.push(Ruling { stretch: open.stretch, cuts: open.standing_cuts })
+  }
+
+  settled = agreed.settle(rulings)
+  Console.print("After {rulings.size} rulings, the cuts are {settled.division().cuts}")
+  for index, account in settled.accounts {
+    overruled = account.filter(entry => entry.outcome is :overruled).map(entry => entry.position)
+    Console.print("  {names[index]} is overruled at {overruled}")
   }
 }
 
@@ -37,5 +55,8 @@ fn main() {
   ben = Division(line_count, [12, 20, 31, 60, 83])
   cara = Division(line_count, [13, 30, 45, 60, 86])
   print_comparison(ann, ben)
-  print_consensus([ann, ben, cara])
+
+  agreed = cuts.consensus([ann, ben, cara], tolerance, min_support: 2)
+  print_consensus(agreed)
+  print_settlement(agreed, ["Ann", "Ben", "Cara"])
 }

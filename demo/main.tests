@@ -1,6 +1,6 @@
 import system { FakeLog, FakeStdout }
 
-test "the demo reports the comparison and the consensus" {
+test "the demo reports the comparison, the consensus and the settlement" {
   var stdout = FakeStdout.new()
   code = with Console = edit stdout, Log = FakeLog.new() { main() }
   expect code == 0
@@ -15,5 +15,9 @@ test "the demo reports the comparison and the consensus" {
     "At least two people cut at [12, 30, 45, 60]",
     "  look again at 78..88, for [80, 83, 86]",
     "  look again at 18..22, for [20]",
+    "After 3 rulings, the cuts are [12, 30, 60, 84]",
+    "  Ann is overruled at [45, 80]",
+    "  Ben is overruled at [20]",
+    "  Cara is overruled at [45, 86]",
   ]
 }
