@@ -85,10 +85,7 @@ fn Consensus.disputes_outside(self, rulings: SortedRulings) -> List<Dispute> {
 
     spec before = disputes
     disagreements = candidate.support() * (@division_count - candidate.support())
-    if disagreements == 0 or rulings.cover(candidate.position) {
-      proof closed_cut_changes_nothing(self, disputes, at, rulings.items)
-      continue
-    }
+    if disagreements == 0 or rulings.cover(candidate.position) { continue }
 
     stretch = rulings.stop_short(@items_around(candidate.position), candidate.position)
     if edit disputes.last() is some(last) and stretch.start < last.stretch.end {

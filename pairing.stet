@@ -84,6 +84,7 @@ fn within_reach(a: [Int], b: [Int], tolerance: Int) -> List<Int> {
 
   var near = List<Int>(), done = 0
   for at, cut in a {
+    // It has the partners of the cuts so far, which all lie in b[..done].
     invariant 0 <= done <= b.size and has_all_partners(near, a[..at], b, tolerance)
     invariant every k in 0..b.size { (k < done) == (at > 0 and b[k] <= a[at - 1] + tolerance) }
     invariant every other in near { at > 0 and other <= a[at - 1] + tolerance }

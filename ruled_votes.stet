@@ -17,7 +17,6 @@ fn Consensus.ruled_cuts(self, ruling: Ruling) -> List<FinalCut> {
   voters.dedup()
   prove is_rising(voters)
   prove every division in voters { 0 <= division < @division_count }
-  prove every vote in freed { voters.has(vote.division) }
   proof absent_divisions_have_no_pairs(self, ruling, freed, voters)
   for at, division in voters {
     invariant @have_votes_before(voters.get(at) else @division_count, cuts, ruling)
@@ -26,8 +25,6 @@ fn Consensus.ruled_cuts(self, ruling: Ruling) -> List<FinalCut> {
     proof own_are_the_freed_cuts(self, ruling.stretch, freed, division, own)
     pairs = pairing.best_pairs_for_few(own, ruling.cuts, @tolerance)
     prove pairs == @freed_pairs(division, ruling.stretch, ruling.cuts)
-    prove every pair in pairs { ruling.cuts.has(pair.second) }
-    prove every pair in pairs { has_cut_at(cuts, pair.second) }
     spec before = cuts
     add_votes(edit cuts, division, pairs)
     proof division_is_done(
@@ -51,12 +48,10 @@ fn add_votes(edit cuts: [FinalCut], division: Int, pairs: [Pair]) {
   claim have_new_votes(cuts, old cuts, division, pairs)
 
   for done, pair in pairs {
+    // A cut is in at most one pair, so it gains at most one vote.
     invariant have_new_votes(cuts, old cuts, division, pairs[..done])
 
-    prove are_in_order(cuts) and has_cut_at(cuts, pair.second)
     at = cuts.partition_point(cut => cut.position < pair.second)
-    prove at < cuts.size and cuts[at].position == pair.second
-    prove cuts[at].votes == (old cuts)[at].votes
     cuts[at].votes.push(Vote { division, position: pair.first })
   }
 }
@@ -72,10 +67,6 @@ fn Consensus.votes_within(self, stretch: Stretch) -> List<Vote> {
 
   var votes = @candidates[start..end].flat_map(candidate => candidate.votes)
   proof votes_are_distinct(@candidates[start..end])
-  prove every vote in votes { @is_freed(vote.division, vote.position, stretch) }
-  prove every candidate in @candidates {
-    if stretch.holds(candidate.position) { @candidates[start..end].has(candidate) }
-  }
 
   votes.sort_by(vote => (vote.division, vote.position))
   votes

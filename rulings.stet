@@ -23,14 +23,6 @@ fn SortedRulings.new(rulings: [Ruling], length: Int) -> SortedRulings fails Prob
 
   var order = List.filled_by(rulings.size, index => index)
   order.sort_by_int(index => rulings[index].stretch.start)
-  prove every index in order { 0 <= index < rulings.size }
-  prove every index in 0..rulings.size { order.has(index) } by {
-    prove List.filled_by(rulings.size, k => k)[index] == index
-  }
-
-  prove every j in 0..order.size {
-    every i in 0..j { order[i] != order[j] }
-  }
 
   for at in 1..order.size {
     invariant every j in 0..min(at, order.size) {
@@ -43,33 +35,13 @@ fn SortedRulings.new(rulings: [Ruling], length: Int) -> SortedRulings fails Prob
 
     // Two stretches may share one item, since neither covers the position at its own edge.
     if rulings[earlier].stretch.end - 1 > rulings[later].stretch.start {
-      prove cover_the_same_position(
-        rulings[min(earlier, later)].stretch,
-        rulings[max(earlier, later)].stretch,
-      )
       fail :overlapping_rulings(min(earlier, later), max(earlier, later))
     }
   }
 
-  prove every j in 0..rulings.size {
-    every i in 0..j {
-      not cover_the_same_position(rulings[i].stretch, rulings[j].stretch)
-    }
-  } by {
-    prove order.has(i) and order.has(j)
-  }
-
   items = order.map(index => Ruling { ..rulings[index], cuts: rulings[index].cuts.sorted() })
-  prove every at, ruling in items {
-    ruling.is_sorted_from(rulings[order[at]]) and rulings[order[at]].is_valid(length)
-  }
 
   prove every ruling in items { ruling.is_well_formed() and is_rising(ruling.cuts) }
-  prove every index, given in rulings {
-    any ruling in items { ruling.is_sorted_from(given) }
-  } by {
-    prove order.has(index)
-  }
 
   SortedRulings { items }
 }

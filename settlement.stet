@@ -39,12 +39,9 @@ pub fn Consensus.settle(self, rulings: [Ruling]) -> Settlement fails Problem {
   }
 
   sorted = SortedRulings(rulings, @length)
-  prove every ruling in sorted.items { ruling.stretch.end <= @length }
   final_cuts = @final_cuts(sorted)
   accounts = @accounts(sorted, final_cuts)
   open_disputes = @open_disputes(sorted, final_cuts)
-  proof order_keeps_the_final_cuts(self, final_cuts, sorted, rulings)
-  proof order_keeps_the_accounts(self, accounts, final_cuts, sorted, rulings)
   proof order_keeps_the_disputes(
     self,
     open_disputes.map(open => open.as_dispute()),

@@ -94,30 +94,8 @@ proof fn dispute_is_untouched(found: Consensus, dispute: Dispute, at: Int, rulin
       and not found.reaches(found.candidates[at], dispute.stretch.end, rulings))
   claim found.is_dispute(dispute, found.candidates[..at + 1], rulings)
 
-  doubt_grows(found, at, rulings)
-  prove found.candidates[..at + 1] == found.candidates[..at] + [found.candidates[at]]
   if dispute.stretch.holds(found.candidates[at].position) {
     prove found.is_in_doubt(found.candidates[at].position, found.candidates[..at], rulings)
-    prove not found.is_contested(found.candidates[at])
-  }
-}
-
-proof fn closed_cut_changes_nothing(
-  found: Consensus,
-  disputes: [Dispute],
-  at: Int,
-  rulings: [Ruling],
-) {
-  require found.are_disputes_so_far(disputes, at, rulings), at < found.candidates.size
-  require not found.is_contested(found.candidates[at])
-    or is_covered(found.candidates[at].position, rulings)
-  claim found.are_disputes_so_far(disputes, at + 1, rulings)
-
-  doubt_grows(found, at, rulings)
-  prove every dispute in disputes {
-    found.is_dispute(dispute, found.candidates[..at + 1], rulings)
-  } by {
-    dispute_is_untouched(found, dispute, at, rulings)
   }
 }
 
@@ -134,18 +112,8 @@ proof fn reach_moves_on(
   require dispute.disagreements > 0
   claim dispute.stretch.start <= reach.start and dispute.stretch.end <= reach.end
 
-  prove dispute.candidates.size > 0
-
-  earlier = dispute.candidates[0]
-  prove found.candidates[..at].has(earlier)
-    and found.is_contested(earlier)
-    and dispute.stretch.holds(earlier.position)
-  prove not found.is_in_doubt(dispute.stretch.start, found.candidates[..at], rulings)
-  prove not found.reaches(earlier, dispute.stretch.start, rulings)
   prove not found.reaches(found.candidates[at], dispute.stretch.start, rulings)
   prove not found.reaches(found.candidates[at], reach.end, rulings)
-  prove found.reaches(found.candidates[at], found.candidates[at].position, rulings)
-  prove not found.is_in_doubt(reach.end, found.candidates[..at], rulings)
 }
 
 proof fn far_cut_starts_another(
@@ -165,19 +133,11 @@ proof fn far_cut_starts_another(
   claim found.are_disputes_so_far(after, at + 1, rulings)
 
   doubt_grows(found, at, rulings)
-  prove every dispute in before {
-    found.is_dispute(dispute, found.candidates[..at + 1], rulings)
-  } by {
-    dispute_is_untouched(found, dispute, at, rulings)
-  }
 
-  prove found.candidates[..at + 1] == found.candidates[..at] + [found.candidates[at]]
-  none_lie_past(found, at, reach.start, reach, rulings)
   filter_none(
     found.candidates[..at],
     candidate => found.is_contested(candidate) and reach.start < candidate.position < reach.end,
   )
-  prove found.is_dispute(after[before.size], found.candidates[..at + 1], rulings)
 }
 
 // If no position from `from` on is in doubt yet, the reach holds no earlier contested candidate
@@ -200,8 +160,6 @@ proof fn none_lie_past(found: Consensus, at: Int, from: Int, reach: Stretch, rul
     }
   } by {
     prove found.reaches(found.candidates[at], candidate.position, rulings)
-    prove found.reaches(candidate, candidate.position, rulings)
-    prove found.is_in_doubt(candidate.position, found.candidates[..at], rulings)
   }
 }
 

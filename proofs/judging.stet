@@ -8,16 +8,10 @@ pub proof fn no_rulings_leave_the_consensus_as_it_is(found: Consensus) {
   }
 
   if found.settle([]) returns settled {
-    prove every cut in found.division().cuts { has_cut_at(settled.final_cuts, cut) }
-    prove every cut in settled.final_cuts {
-      found.is_voted(cut) and found.division().cuts.has(cut.position)
-    }
-
     rising_lists_are_equal(settled.division().cuts, found.division().cuts)
 
     ours = settled.open_disputes.map(open => open.as_dispute())
     disputes_are_alike(found, found, ours, found.disputes())
-    prove every at, dispute in ours { dispute == found.disputes()[at] }
   }
 }
 
@@ -26,13 +20,8 @@ pub proof fn the_order_of_the_rulings_changes_nothing(found: Consensus, a: [Ruli
   claim if found.settle(a) returns settled { found.settle(b) == settled }
 
   if SortedRulings(a, found.length) returns one {
-    permutation_all_pairs(b, a, (x, y) => not cover_the_same_position(x.stretch, y.stretch))
-    prove are_valid_rulings(b, found.length)
     other = SortedRulings(b, found.length)
-    prove every ruling in one.items { other.items.has(ruling) }
-    prove every ruling in other.items { one.items.has(ruling) }
     same_members_sorted(one.items, other.items, (x, y) => x.stretch.start < y.stretch.start)
-    prove one == other
   }
 }
 
@@ -84,16 +73,6 @@ proof fn cuts_are_ruled_or_voted(found: Consensus, rulings: [Ruling], cuts: [Fin
       == (is_ruled_in(position, rulings)
         or (found.accepts(position) and not is_covered(position, rulings)))
   }
-
-  prove every cut in cuts {
-    is_ruled_in(cut.position, rulings)
-      or (found.accepts(cut.position) and not is_covered(cut.position, rulings))
-  } by {
-    prove found.is_final_cut(cut, rulings)
-    prove every ruling in rulings {
-      if ruling.cuts.sorted().has(cut.position) { ruling.cuts.has(cut.position) }
-    }
-  }
 }
 
 proof fn confirmations_fit(
@@ -120,7 +99,6 @@ proof fn confirmations_fit(
   }
 
   open_disputes_are_clear(found, settled.open_disputes, settled.final_cuts, rulings)
-  prove every at, ruling in rulings { all[at] == ruling }
   prove every at, open in settled.open_disputes {
     all[rulings.size + at].stretch == open.stretch
       and all[rulings.size + at].cuts == open.standing_cuts
@@ -129,18 +107,7 @@ proof fn confirmations_fit(
   prove every at, open in settled.open_disputes {
     all[rulings.size + at].is_valid(found.length)
   } by {
-    prove open.candidates.size > 0
-    prove open.stretch.holds(open.candidates[0].position)
     rising_is_sorted(open.standing_cuts)
-  }
-
-  prove every open in settled.open_disputes {
-    every ruling in rulings { not cover_the_same_position(ruling.stretch, open.stretch) }
-  } by {
-    first = max(ruling.stretch.start, open.stretch.start) + 1
-    if cover_the_same_position(ruling.stretch, open.stretch) {
-      prove open.stretch.holds(first) and is_covered(first, rulings)
-    }
   }
 }
 
@@ -153,12 +120,6 @@ proof fn none_stay_open(found: Consensus, rulings: [Ruling], settled: Settlement
   claim settled.open_disputes.size == 0
 
   open_disputes_are_clear(found, settled.open_disputes, settled.final_cuts, rulings)
-  if settled.open_disputes.first() is some(open) {
-    prove open.candidates.size > 0
-    prove found.candidates.has(open.candidates[0])
-      and found.is_contested(open.candidates[0])
-      and open.stretch.holds(open.candidates[0].position)
-  }
 }
 
 proof fn no_cut_moves(
@@ -177,7 +138,4 @@ proof fn no_cut_moves(
 
   confirmations_fit(found, rulings, settled, all)
   cuts_are_ruled_or_voted(found, rulings, settled.final_cuts)
-  cuts_are_ruled_or_voted(found, all, confirmed.final_cuts)
-  prove every cut in settled.final_cuts { has_cut_at(settled.final_cuts, cut.position) }
-  prove every cut in confirmed.final_cuts { has_cut_at(confirmed.final_cuts, cut.position) }
 }

@@ -194,6 +194,7 @@ proof fn far_cuts_change_nothing(
       far_cuts_change_nothing(a, b, near, tolerance, i, j - 1, k - 1)
       far_cuts_change_nothing(a, b, near, tolerance, i - 1, j - 1, k - 1)
     } else {
+      // A cut that was left out can't be paired, so both recursions pass over it.
       prove not near.has(b[j - 1])
       prove apart(a[i - 1], b[j - 1]) > tolerance
       far_cuts_change_nothing(a, b, near, tolerance, i, j - 1, k)

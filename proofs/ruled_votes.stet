@@ -57,8 +57,6 @@ proof fn rising_lists_are_equal(one: [Int], other: [Int]) {
   require is_rising(one), is_rising(other)
   require every cut in one { other.has(cut) }, every cut in other { one.has(cut) }
   claim one == other
-
-  same_members_sorted(one, other, (a, b) => a < b)
 }
 
 proof fn own_are_the_freed_cuts(
@@ -76,7 +74,6 @@ proof fn own_are_the_freed_cuts(
 
   claim own == found.freed_cuts(division, stretch)
 
-  prove every cut in own { found.is_freed(division, cut, stretch) }
   prove every cut in found.freed_cuts(division, stretch) { found.is_freed(division, cut, stretch) }
 
   rising_lists_are_equal(own, found.freed_cuts(division, stretch))
@@ -153,11 +150,5 @@ proof fn division_is_done(
     found.has_paired_votes(cut, ruling.stretch, ruling.cuts, next)
   } by {
     prove found.has_paired_votes(before[at], ruling.stretch, ruling.cuts, division)
-    prove has_new_vote(
-      cut,
-      before[at],
-      division,
-      found.freed_pairs(division, ruling.stretch, ruling.cuts),
-    )
   }
 }

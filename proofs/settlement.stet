@@ -50,20 +50,6 @@ proof fn ruled_cuts_are_new(
   }
 
   claim found.are_final_so_far(cuts + ruled, rulings, at + 1)
-
-  ruling = rulings.items[at]
-  rising_is_sorted(ruling.cuts)
-  prove every cut in ruled {
-    ruling.stretch.holds(cut.position) and found.is_final_cut(cut, rulings.items)
-  }
-
-  prove every k, position in ruling.cuts { has_cut_at(cuts + ruled, position) } by {
-    prove (cuts + ruled)[cuts.size + k].position == position
-  }
-
-  prove every position: Int {
-    if has_cut_at(cuts, position) { has_cut_at(cuts + ruled, position) }
-  }
 }
 
 proof fn sorted_cuts_are_final(
@@ -80,12 +66,6 @@ proof fn sorted_cuts_are_final(
 
   claim are_in_order(cuts) and every cut in cuts { 0 < cut.position < found.length }
   claim found.are_final_cuts(cuts, rulings.items)
-
-  prove every position: Int {
-    if has_cut_at(unsorted, position) { has_cut_at(cuts, position) }
-  }
-
-  prove every cut in cuts { unsorted.has(cut) }
 }
 
 proof fn order_keeps_the_cover(sorted: SortedRulings, rulings: [Ruling]) {
@@ -101,47 +81,6 @@ proof fn order_keeps_the_cover(sorted: SortedRulings, rulings: [Ruling]) {
   }
 }
 
-proof fn order_keeps_the_final_cuts(
-  found: Consensus,
-  cuts: [FinalCut],
-  sorted: SortedRulings,
-  rulings: [Ruling],
-) {
-  require sorted.are_made_of(rulings), found.are_final_cuts(cuts, sorted.items)
-  claim found.are_final_cuts(cuts, rulings)
-
-  order_keeps_the_cover(sorted, rulings)
-  prove every ruling in sorted.items { ruling.cuts.sorted() == ruling.cuts } by {
-    rising_is_sorted(ruling.cuts)
-  }
-
-  prove every cut in cuts { found.is_final_cut(cut, rulings) }
-  prove every ruling in rulings {
-    every position in ruling.cuts { has_cut_at(cuts, position) }
-  } by {
-    prove ruling.cuts.sorted().has(position)
-  }
-}
-
-proof fn order_keeps_the_accounts(
-  found: Consensus,
-  accounts: [List<AccountEntry>],
-  cuts: [FinalCut],
-  sorted: SortedRulings,
-  rulings: [Ruling],
-) {
-  require sorted.are_made_of(rulings), found.are_accounts(accounts, cuts, sorted.items)
-  claim found.are_accounts(accounts, cuts, rulings)
-
-  order_keeps_the_cover(sorted, rulings)
-  prove every division: Int {
-    every position: Int {
-      found.is_set_aside(division, position, sorted.items)
-        == found.is_set_aside(division, position, rulings)
-    }
-  }
-}
-
 proof fn order_keeps_the_disputes(
   found: Consensus,
   disputes: [Dispute],
@@ -152,8 +91,4 @@ proof fn order_keeps_the_disputes(
   claim found.are_disputes(disputes, rulings)
 
   order_keeps_the_cover(sorted, rulings)
-  prove every position: Int {
-    found.is_in_doubt(position, found.candidates, sorted.items)
-      == found.is_in_doubt(position, found.candidates, rulings)
-  }
 }

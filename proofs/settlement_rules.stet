@@ -13,13 +13,6 @@ pub proof fn a_ruling_has_the_last_word(
   }
 
   if found.settle(rulings) returns settled {
-    prove is_covered(position, rulings)
-    prove every other in rulings {
-      if other.cuts.sorted().has(position) { ruling.cuts.has(position) }
-    } by {
-      prove other.cuts.has(position) and other.stretch.holds(position)
-    }
-
     prove has_cut_at(settled.final_cuts, position) == ruling.cuts.has(position)
   }
 }
@@ -41,10 +34,6 @@ pub proof fn a_ruling_changes_nothing_elsewhere(
   if found.settle(rulings) returns before and found.settle(all) returns after {
     final_cuts_are_known(found, rulings, before.final_cuts, cut)
     final_cuts_are_known(found, all, after.final_cuts, cut)
-    prove all[rulings.size] == added and every at, ruling in rulings { all[at] == ruling }
-    prove added.is_well_formed() and not added.cuts.sorted().has(cut.position)
-    prove is_covered(cut.position, rulings) == is_covered(cut.position, all)
-    prove found.is_final_cut(cut, rulings) == found.is_final_cut(cut, all)
   }
 }
 
@@ -122,7 +111,6 @@ pub proof fn no_cut_votes_twice_or_too_far(found: Consensus, rulings: [Ruling]) 
         })
       }
     } by {
-      prove is_upheld(vote.division, vote.position, settled.final_cuts)
       prove found.freed_cuts(vote.division, whole).has(vote.position)
       prove found.is_account(
         settled.accounts[vote.division],
@@ -168,8 +156,6 @@ pub proof fn an_outvoted_cut_had_too_little_support(
     prove found.freed_cuts(vote.division, whole).has(vote.position)
     prove any entry in account { entry.position == vote.position }
     a_vote_has_one_candidate(found, candidate, vote)
-    prove found.is_set_aside(vote.division, vote.position, rulings)
-      == is_covered(candidate.position, rulings)
     if not is_covered(candidate.position, rulings) {
       prove every cut in settled.final_cuts {
         if cut.votes.has(vote) { candidate.votes.size >= found.min_support }
@@ -182,9 +168,6 @@ pub proof fn an_outvoted_cut_had_too_little_support(
         basis: :voted,
         votes: candidate.votes,
       })
-
-      prove is_upheld(vote.division, vote.position, settled.final_cuts)
-        == (candidate.votes.size >= found.min_support)
     }
   }
 }
@@ -231,32 +214,13 @@ proof fn final_cuts_are_known(
       }
     }
 
-    prove has_cut_at(cuts, cut.position)
     prove every twin in cuts {
       if twin.position == cut.position { twin == cut }
     } by {
-      prove found.is_final_cut(twin, rulings)
       if rulings.first_where(ruling => ruling.stretch.holds(cut.position)) is some(ruling) {
-        ruled_by_its_cover(found, rulings, ruling, cut)
-        ruled_by_its_cover(found, rulings, ruling, twin)
         ruled_votes_are_known(found, ruling.stretch, ruling.cuts.sorted(), cut, twin)
-      } else {
-        prove found.is_voted(cut) and found.is_voted(twin)
       }
     }
-  }
-}
-
-proof fn ruled_by_its_cover(found: Consensus, rulings: [Ruling], ruling: Ruling, cut: FinalCut) {
-  require are_valid_rulings(rulings, found.length), found.is_final_cut(cut, rulings)
-  require rulings.has(ruling), ruling.stretch.holds(cut.position)
-  claim found.is_ruled(cut, ruling.stretch, ruling.cuts.sorted())
-
-  prove is_covered(cut.position, rulings)
-  prove every other in rulings {
-    if other.cuts.sorted().has(cut.position) { other == ruling }
-  } by {
-    prove other.cuts.has(cut.position) and other.stretch.holds(cut.position)
   }
 }
 
@@ -284,11 +248,6 @@ proof fn ruled_votes_are_known(
     found.is_ruled(other, stretch, cuts),
     one.position == other.position
   claim one == other
-
-  prove every vote in one.votes { other.votes.has(vote) }
-  prove every vote in other.votes { one.votes.has(vote) }
-
-  same_members_sorted(one.votes, other.votes, (a, b) => a.division < b.division)
 }
 
 proof fn ruled_votes_were_freed(found: Consensus, stretch: Stretch, cuts: [Int], cut: FinalCut) {
@@ -303,7 +262,6 @@ proof fn ruled_votes_were_freed(found: Consensus, stretch: Stretch, cuts: [Int],
       and apart(vote.position, cut.position) <= found.tolerance
   } by {
     freed_pairs_are_a_pairing(found, vote.division, stretch, cuts)
-    prove found.freed_cuts(vote.division, stretch).has(vote.position)
   }
 }
 
@@ -354,7 +312,6 @@ proof fn a_vote_follows_its_candidate(
   if rulings.first_where(ruling => found.is_ruled(cut, ruling.stretch, ruling.cuts.sorted()))
       is some(ruling) {
     ruled_votes_were_freed(found, ruling.stretch, ruling.cuts.sorted(), cut)
-    prove ruling.stretch.holds(candidate.position)
   }
 }
 
@@ -370,7 +327,6 @@ proof fn a_vote_has_one_final_cut(
   claim one.position == other.position
 
   final_votes_are_sound(found, rulings, one)
-  prove found.candidates.any(candidate => candidate.votes.has(vote))
   if found.candidates.first_where(candidate => candidate.votes.has(vote)) is some(candidate) {
     a_vote_follows_its_candidate(found, rulings, one, candidate, vote)
     a_vote_follows_its_candidate(found, rulings, other, candidate, vote)
@@ -379,8 +335,6 @@ proof fn a_vote_has_one_final_cut(
         if twin.stretch.holds(candidate.position) { twin == ruling }
       }
 
-      prove found.is_ruled(one, ruling.stretch, ruling.cuts.sorted())
-        and found.is_ruled(other, ruling.stretch, ruling.cuts.sorted())
       freed_pairs_are_a_pairing(found, vote.division, ruling.stretch, ruling.cuts.sorted())
     }
   }
@@ -415,11 +369,6 @@ proof fn open_disputes_are_clear(
     if found.is_contested(candidate) and not is_covered(candidate.position, rulings) {
       any open in disputes { open.stretch.holds(candidate.position) }
     }
-  }
-
-  plain = disputes.map(open => open.as_dispute())
-  prove every at, open in disputes {
-    plain[at] == open.as_dispute() and found.is_dispute(plain[at], found.candidates, rulings)
   }
 
   prove every open in disputes {
