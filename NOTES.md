@@ -1,7 +1,9 @@
 # Notes
 
 ## Open questions about the spec
-None.
+1. **What should siding with a division give when one of its votes isn't inside the stretch?** A covered candidate's vote may be up to the tolerance away. With a tolerance of 1, [9], [10, 11] and [10] dispute 9..13, and the first division votes for the candidate at 10 with its 9. The ticket asks for the ruling 9..13 with [9], but that stretch doesn't cover 9, so it can't be settled, and rule 10 forbids it.
+
+   For now the call is refused, and the problem names the vote. Leaving the vote out would break rules 13 and 14, and widening the stretch would rule on positions that the judge didn't ask about. The other choice is to move the cut into the stretch, which keeps those rules, but makes a cut final where the division didn't put one.
 
 ## Rules that must always hold
 1. No cut is paired twice, out of order, or with one that's beyond the tolerance.
@@ -16,6 +18,8 @@ None.
 10. A ruling has the last word on the positions that it covers, and changes no final cut elsewhere, nor its votes.
 11. A settlement accounts for every cut that anyone made exactly once. Each is a vote for at most one final cut, within the tolerance.
 12. Every contested candidate is either covered by a ruling or in exactly one open dispute.
+13. A ruling that sides with a division never overrules that division.
+14. Such a ruling has one cut for each vote that the division gave to a covered candidate, and no other.
 
 ## Other rules
 ### Comparisons
@@ -38,3 +42,6 @@ None.
 - If several rulings are at fault, the `Problem` names the first in the given list that has a fault of its own, counting from 0. An overlap is only reported when there's no such fault.
 - Two rulings' stretches may share one item, as 10..20 and 19..30 do, since they cover no position in common.
 - Confirming a standing cut makes it a ruled one, and pairs its votes afresh. So its votes, and the accounts, may change though no cut moves.
+
+### Siding with a division
+- If a call has several faults, a bad index is reported first, then a bad stretch, and then the earliest vote that the stretch doesn't cover.
