@@ -7,7 +7,7 @@
 pub module
 
 part division, comparison, differences, scores, consensus, disputes
-part rulings, settlement, ruled_votes, accounts
+part rulings, settlement, ruled_votes, accounts, siding
 part proofs/disputes
 part proofs/fractions
 part proofs/judging
@@ -46,6 +46,11 @@ pub type Problem =
   | ruled_cut_not_covered(Int, Int)
   | ruled_cut_repeated(Int, Int)
   | overlapping_rulings(Int, Int)
+  // These come from siding with a division.
+  | no_such_division(Int)
+  | stretch_outside(Stretch)
+  | stretch_covers_nothing(Stretch)
+  | vote_not_covered(Int)
 
 pub Problem is Shown {
   fn text(self) -> Text {
@@ -66,6 +71,13 @@ pub Problem is Shown {
         "the ruling at index {index} has the cut at {cut} more than once"
       :overlapping_rulings(one, other) =>
         "the rulings at indexes {one} and {other} cover the same position"
+      :no_such_division(index) => "there's no division at index {index}"
+      :stretch_outside(stretch) =>
+        "the stretch {stretch.start}..{stretch.end} goes outside the list"
+      :stretch_covers_nothing(stretch) =>
+        "the stretch {stretch.start}..{stretch.end} covers no position"
+      :vote_not_covered(cut) =>
+        "the stretch covers a candidate, but not the division's vote for it at {cut}"
     }
   }
 }

@@ -1,0 +1,18 @@
+part of cuts
+
+// Returns the ruling that one division had this stretch right. Its cuts are that division's votes
+// for the candidates that the stretch covers, in order. `division` is an index, counting from 0.
+//
+// Near an edge, the stretch may cover a candidate but not the division's vote for it. That's
+// refused, since a ruling can't have that cut, and would overrule the division without it.
+pub fn Consensus.side_with(self, division: Int, stretch: Stretch) -> Ruling fails Problem {
+  Stretch { start, end } = stretch
+  if division < 0 or division >= @division_count { fail :no_such_division(division) }
+  if min(start, end) < 0 or max(start, end) > @length { fail :stretch_outside(stretch) }
+  if end - start < 2 { fail :stretch_covers_nothing(stretch) }
+
+  own = cuts_from(@votes_within(stretch), division)
+  if own.first_where(cut => cut <= start or cut >= end) is some(cut) { fail :vote_not_covered(cut) }
+
+  Ruling { stretch, cuts: own }
+}

@@ -1,0 +1,128 @@
+import ./samples { consensus_of, ruling, transcript }
+
+fn span(start: Int, end: Int) -> Stretch { Stretch { start, end } }
+
+// Lists each final cut's position and basis, with the positions of its votes.
+fn finals(settled: Settlement) -> List<(Int, Basis, List<Int>)> {
+  settled.final_cuts.map(cut => (cut.position, cut.basis, cut.votes.map(vote => vote.position)))
+}
+
+// Lists each division's cuts that had this outcome.
+fn cuts_with(outcome: Outcome, settled: Settlement) -> List<List<Int>> {
+  settled.accounts.map(
+    own => own.filter(entry => entry.outcome == outcome).map(entry => entry.position)
+  )
+}
+
+fn still_open(settled: Settlement) -> List<Stretch> {
+  settled.open_disputes.map(open => open.stretch)
+}
+
+test "siding with a division makes its rejected cut final, and overrules the others" {
+  sided = transcript().side_with(1, span(78, 88))
+  expect sided == ruling(78, 88, [83])
+
+  settled = transcript().settle([sided])
+  expect settled.final_cuts.map(cut => (cut.position, cut.basis))
+    == [(12, :voted), (30, :voted), (45, :voted), (60, :voted), (83, :ruled)]
+  expect settled.final_cuts[4].votes == [Vote { division: 1, position: 83 }]
+  expect cuts_with(:overruled, settled) == [[80], [], [86]]
+  expect still_open(settled) == [span(18, 22), span(43, 47)]
+}
+
+test "siding with a division that didn't vote there strikes out an accepted cut" {
+  sided = transcript().side_with(1, span(43, 47))
+  expect sided == ruling(43, 47)
+
+  settled = transcript().settle([sided])
+  expect settled.division().cuts == [12, 30, 60]
+  expect cuts_with(:overruled, settled) == [[45], [], [45]]
+}
+
+test "a sided cut is where the division made it, and settles along with other rulings" {
+  sided = [transcript().side_with(1, span(28, 33)), transcript().side_with(0, span(18, 22))]
+  expect sided == [ruling(28, 33, [31]), ruling(18, 22)]
+
+  settled = transcript().settle([sided[0], sided[1], ruling(78, 88, [84])])
+  expect settled.division().cuts == [12, 31, 45, 60, 84]
+  expect finals(settled)[1] == (31, :ruled, [30, 31, 30])
+  expect cuts_with(:overruled, settled)[1] == [20]
+  expect still_open(settled) == [span(43, 47)]
+}
+
+test "siding with a division on the whole list makes its cuts the final ones" {
+  sided = transcript().side_with(2, span(0, 100))
+  expect sided == ruling(0, 100, [13, 30, 45, 60, 86])
+
+  settled = transcript().settle([sided])
+  expect settled.division().cuts == sided.cuts and still_open(settled) == []
+  expect cuts_with(:overruled, settled) == [[80], [20, 83], []]
+  expect cuts_with(:upheld, settled)[2] == sided.cuts
+}
+
+test "siding with a division puts back a cut that the consensus lost" {
+  agreed = consensus_of(20, [[10, 11], [11, 12], [11, 12]], 1, 3)
+  sided = agreed.side_with(0, span(8, 14))
+  expect sided == ruling(8, 14, [10, 11])
+
+  settled = agreed.settle([sided])
+  expect finals(settled) == [(10, :ruled, [10, 11, 11]), (11, :ruled, [11, 12, 12])]
+  expect cuts_with(:upheld, settled) == [[10, 11], [11, 12], [11, 12]]
+}
+
+test "a cut inside the stretch is left out if its candidate isn't covered" {
+  agreed = consensus_of(20, [[9], [10], [11, 13]], 1, 3)
+  sided = agreed.side_with(2, span(10, 15))
+  expect sided == ruling(10, 15, [13])
+  expect finals(agreed.settle([sided])) == [(10, :voted, [9, 10, 11]), (13, :ruled, [13])]
+}
+
+test "sided cuts are in order, though their votes crossed" {
+  expect consensus_of(20, [[10, 11], [11, 12]], 2, 2).side_with(1, span(5, 15)).cuts == [11, 12]
+}
+
+test "siding at the largest positions and tolerance doesn't overflow" {
+  top = Int.max_value()
+  agreed = consensus_of(top, [[1], [top - 1]], top, 1)
+  expect agreed.side_with(1, span(0, top)) == ruling(0, top, [top - 1])
+}
+
+test "the division has to exist, which is checked first" {
+  index = each(3, -1, Int.min_value(), Int.max_value())
+  stretch = each(span(78, 88), span(90, 101), span(5, 6))
+  expect transcript().side_with(index, stretch) fails :no_such_division(index)
+}
+
+test "the stretch to side on has to be inside the list" {
+  (bottom, top) = (Int.min_value(), Int.max_value())
+  stretch = each(span(90, 101), span(-1, 5), span(bottom, top), span(top, bottom))
+  expect transcript().side_with(0, stretch) fails :stretch_outside(stretch)
+}
+
+test "the stretch to side on has to cover a position" {
+  stretch = each(span(5, 6), span(9, 4), span(5, 5))
+  expect transcript().side_with(0, stretch) fails :stretch_covers_nothing(stretch)
+  expect transcript().side_with(0, span(11, 13)) == ruling(11, 13, [12])
+}
+
+test "siding is refused if the stretch covers a candidate, but not the division's vote for it" {
+  agreed = consensus_of(20, [[9], [10], [11]], 1, 3)
+  expect agreed.side_with(0, span(9, 11)) fails :vote_not_covered(9)
+  expect agreed.side_with(1, span(9, 11)) == ruling(9, 11, [10])
+  expect agreed.side_with(2, span(9, 11)) fails :vote_not_covered(11)
+}
+
+test "a dispute's own stretch can miss a vote for a unanimous candidate, until it's widened" {
+  agreed = consensus_of(20, [[9], [10, 11], [10]], 1, 2)
+  expect agreed.disputes().map(dispute => dispute.stretch) == [span(9, 13)]
+  expect agreed.side_with(0, span(9, 13)) fails :vote_not_covered(9)
+  expect agreed.side_with(0, span(8, 13)) == ruling(8, 13, [9])
+}
+
+test "a refusal to side says why" {
+  expect "{Problem.no_such_division(3)}" == "there's no division at index 3"
+  expect "{Problem.stretch_outside(span(90, 101))}" == "the stretch 90..101 goes outside the list"
+  expect "{Problem.stretch_covers_nothing(span(5, 6))}" == "the stretch 5..6 covers no position"
+  expect "{Problem.vote_not_covered(9)}"
+    == "the stretch covers a candidate, but not the division's vote for it at 9"
+}
