@@ -244,3 +244,51 @@ test "shuffling the rulings and their cuts changes nothing" (
   for edit judged in shuffled { rng.shuffle(edit judged.cuts) }
   expect agreed.settle(shuffled) == agreed.settle(rulings)
 }
+
+// Siding with a division, on the stretches of generated rulings.
+
+// Returns none where no valid ruling has those cuts.
+fn plain_siding(agreed: Consensus, division: Int, stretch: Stretch) -> Ruling? {
+  covered = agreed.candidates.filter(candidate => is_inside(candidate.position, stretch))
+  wanted = Ruling { stretch, cuts: votes_by(division, covered).sorted() }
+  _ = agreed.settle([wanted]) catch _ { return none }
+  wanted
+}
+
+test "siding with any of three divisions of 4 items agrees with the plain version" {
+  stretch = Stretch { start: each(-1..=5), end: each(-1..=5) }
+  for bits in 0..1 << 9 {
+    divisions = List.filled_by(3, k => Division(4, cuts_of_bits((bits >> (3 * k)) & 7)))
+    agreed = consensus(divisions, 1, 2)
+    for division in 0..3 {
+      match plain_siding(agreed, division, stretch) {
+        some(wanted) => expect agreed.side_with(division, stretch) == wanted
+        none => expect agreed.side_with(division, stretch) fails _
+      }
+    }
+  }
+}
+
+test "a division is upheld wherever it's sided with, whatever the other rulings are" (
+  sizes: [List<PieceSize>; 4],
+  steps: List<Step>,
+) {
+  agreed = consensus(divisions_after(sizes), each(0, 1, 3, 1000), 2)
+  rulings = rulings_by(steps, agreed.length)
+  for at, replaced in rulings.first_items(5) {
+    division = at % 4
+    wanted = plain_siding(agreed, division, replaced.stretch) else {
+      expect agreed.side_with(division, replaced.stretch) fails :vote_not_covered(_)
+      continue
+    }
+
+    sided = agreed.side_with(division, replaced.stretch)
+    expect sided == wanted
+
+    settled = agreed.settle(rulings.filter(other => other != replaced) + [sided])
+    for position in sided.cuts {
+      expect bases(settled).has((position, :ruled))
+      expect settled.accounts[division].has(AccountEntry { position, outcome: :upheld })
+    }
+  }
+}

@@ -52,7 +52,25 @@ fn a_division_for_each_cut() {
   check_all_ruled(settle_in_time(agreed, [whole], "one ruling"), moved, 1, "one ruling")
 }
 
+// Siding on one dispute shouldn't cost anything for the cuts elsewhere.
+fn siding_on_each_dispute() {
+  marked = Division(2_000_000, List.filled_by(100_000, index => 20 * index + 10))
+  unmarked = Division(2_000_000, [])
+
+  start = Clock.monotonic()
+  agreed = cuts.consensus([marked, unmarked, unmarked], 1, 2)
+  rulings = agreed.disputes().map(dispute => agreed.side_with(0, dispute.stretch))
+  settled = agreed.settle(rulings)
+  time = Clock.monotonic() - start
+  Log.line("siding 100,000 times: {time}")
+  if time > 5s { panic("siding took too long") }
+
+  check(rulings.size == 100_000, "siding")
+  check_all_ruled(settled, marked.cuts, 1, "siding")
+}
+
 fn main() {
   a_ruling_for_each_dispute()
   a_division_for_each_cut()
+  siding_on_each_dispute()
 }
