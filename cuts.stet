@@ -17,6 +17,7 @@ part proofs/reports
 part proofs/ruled_votes
 part proofs/settlement
 part proofs/settlement_rules
+part proofs/siding
 part proofs/support
 part proofs/swap
 

@@ -161,6 +161,16 @@ pub proof fn plain_is_symmetric(a: [Int], b: [Int], tolerance: Int, i: Int, j: I
   }
 }
 
+pub proof fn equal_lists_pair_exactly(a: [Int], tolerance: Int, i: Int) {
+  require can_pair(a, a, tolerance), 0 <= i <= a.size
+  decreases i
+  claim every k in 0..i {
+    plain_pairs(a, a, tolerance, i, i).has(Pair { first: a[k], second: a[k] })
+  }
+
+  if i > 0 { equal_lists_pair_exactly(a, tolerance, i - 1) }
+}
+
 // Whether `near` has some of b's cuts in order, and among them all that could have a partner in
 // `a`.
 spec fn has_all_partners(near: [Int], a: [Int], b: [Int], tolerance: Int) -> Bool {
