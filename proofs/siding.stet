@@ -61,7 +61,6 @@ pub proof fn siding_never_overrules_the_division(
     } by {
       a_sided_cut_keeps_its_vote(found, division, sided, rulings, settled.final_cuts, position)
       prove found.is_freed(division, position, stretch)
-      prove found.is_freed(division, position, whole)
       prove found.freed_cuts(division, whole).has(position)
       prove any entry in account { entry.position == position }
     }
