@@ -57,10 +57,10 @@ That matters where a piece is only a few tolerances long, since its two ends can
 A judge reads a disputed stretch, and gives a `Ruling`: the stretch, and the cuts that belong in it, in any order and perhaps none. `settle(rulings)` applies all the rulings so far, and says what's still open. This goes on from the example above:
 
 ```stet
-// The judge puts one cut in 78..88, at 84, and finds none in 43..47.
+// The judge puts one cut in 78..88, at 84, and sides with Ben, who has none in 43..47.
 var rulings: List<Ruling> = [
   Ruling { stretch: Stretch { start: 78, end: 88 }, cuts: [84] },
-  Ruling { stretch: Stretch { start: 43, end: 47 }, cuts: [] },
+  agreed.side_with(1, Stretch { start: 43, end: 47 }),
 ]
 
 // Only 18..22 is still open. The judge confirms the cuts that stand there, which are none.
@@ -84,6 +84,11 @@ A ruling's stretch may be a dispute's, part of one, or any other. It covers the 
 | `open_disputes` | The disputes among the candidates that no ruling covers, made and ranked as above, except that a candidate's reach stops short of the first covered position on each side. Each also has `standing_cuts`, the positions of the final cuts inside it |
 
 `settle` fails with a `Problem` if a stretch goes outside the list or covers no position, if a ruling repeats a cut or has one that it doesn't cover, or if two rulings cover the same position, even where they agree. The `Problem` gives the index of the ruling at fault, or of both. So to change a decision, replace its ruling.
+
+### Siding with one division
+`side_with(division, stretch)` gives the ruling that one division had a stretch right, where `division` is its index, counting from 0. The ruling's cuts are that division's votes for the candidates that the stretch covers, in order, and each where the division made it. So `agreed.side_with(1, Stretch { start: 28, end: 33 })` has Ben's 31, though the candidate is at 30. A cut inside the stretch is left out if its candidate isn't covered. It's an ordinary `Ruling`, which you can read, edit and settle with any others.
+
+`side_with` fails with a `Problem` if there's no such division, or if the stretch goes outside the list or covers no position. It also fails, with `:vote_not_covered` and the vote's position, if the stretch covers a candidate but not that division's vote for it, since a ruling can't have a cut that it doesn't cover. That can happen within the tolerance of an edge, even of a dispute's stretch. With a tolerance of 1, [9], [10, 11] and [10] dispute 9..13, where the first division votes for 10 with its 9. Widen the stretch to cover the vote, here to 8..13, or write the ruling by hand.
 
 ## Speed
 With a small tolerance, comparing two divisions of a million cuts took 0.2 s. A consensus of a million cuts took 1 to 3 s, whether they came from ten divisions or a thousand. Settling such a consensus took 0.1 to 0.3 s, with no rulings, one for each dispute or one for the whole list.
@@ -123,6 +128,11 @@ A settlement:
 - Adding a ruling for every open dispute, with its standing cuts, is never refused, leaves none open and moves no cut.
 - With no rulings, the division and the disputes are the consensus's own. The order of the rulings changes nothing.
 
+Siding with a division:
+- `side_with` refuses just the calls above, and never loops forever. Its ruling is for the given stretch, and `settle` only refuses it if it overlaps another.
+- The ruling has one cut for each vote that the division gave to a covered candidate, at that vote's position, and no other. They're in order.
+- Once it's settled, along with any others, each of its cuts is final and ruled, and is upheld in the division's account. Only another ruling can overrule that division.
+
 ### Where the proofs stop
 They're about calls that return, and don't rule out a panic or limit time or memory. They take Stet's own heap, sorted map and sorts as given. Some indexes and sums are checked at run time, as are the arguments of `Fraction(numerator, denominator)`, which panics if the first is negative or the second isn't positive.
 
@@ -130,6 +140,7 @@ They're about calls that return, and don't rule out a panic or limit time or mem
 - Nothing overflows at the largest positions and tolerance, and a million cuts a side get the right answer.
 - Sharing the same cuts among thousands of divisions doesn't make a consensus much slower.
 - Settling takes seconds at most for 100,000 rulings, or for one ruling of 100,000 cuts over as many divisions.
+- Siding with a division on each of 100,000 disputes, and settling them all, takes seconds at most.
 - The order of the cuts within a ruling changes nothing.
 - Pairing out of order would give no more matches and no less distance.
 - Supporters times the other divisions is the number of pairs of divisions that disagree.

@@ -32,11 +32,11 @@ fn print_consensus(agreed: Consensus) {
   }
 }
 
-// The judge moves one cut, strikes out another, and confirms whatever is still open.
+// The judge moves one cut, sides with Ben against another, and confirms whatever is still open.
 fn print_settlement(agreed: Consensus, names: [Str]) {
   var rulings: List<Ruling> = [
     Ruling { stretch: Stretch { start: 78, end: 88 }, cuts: [84] },
-    Ruling { stretch: Stretch { start: 43, end: 47 }, cuts: [] },
+    agreed.side_with(1, Stretch { start: 43, end: 47 }),
   ]
   for open in agreed.settle(rulings).open_disputes {
     rulings.push(Ruling { stretch: open.stretch, cuts: open.standing_cuts })
