@@ -88,7 +88,7 @@ A ruling's stretch may be a dispute's, part of one, or any other. It covers the 
 ### Siding with one division
 `side_with(division, stretch)` gives the ruling that one division had a stretch right, where `division` is its index, counting from 0. The ruling's cuts are that division's votes for the candidates that the stretch covers, in order, and each where the division made it. So `agreed.side_with(1, Stretch { start: 28, end: 33 })` has Ben's 31, though the candidate is at 30. A cut inside the stretch is left out if its candidate isn't covered. It's an ordinary `Ruling`, which you can read, edit and settle with any others.
 
-`side_with` fails with a `Problem` if there's no such division, or if the stretch goes outside the list or covers no position. It also fails, with `:vote_not_covered` and the vote's position, if the stretch covers a candidate but not that division's vote for it, since a ruling can't have a cut that it doesn't cover. That can happen within the tolerance of an edge, even of a dispute's stretch. With a tolerance of 1, [9], [10, 11] and [10] dispute 9..13, where the first division votes for 10 with its 9. Widen the stretch to cover the vote, here to 8..13, or write the ruling by hand.
+`side_with` fails with a `Problem` if there's no such division, or if the stretch goes outside the list or covers no position. It also fails, with `:vote_not_covered` and the vote's position, if the stretch covers a candidate but not that division's vote for it, since a ruling can't have a cut that it doesn't cover. That can happen within the tolerance of an edge, even of a dispute's stretch. With a tolerance of 1, [9], [10, 11] and [10] dispute 9..13, where the first division votes for 10 with its 9. Widen the stretch to cover the vote, here to 8..13, or write the ruling by hand. If the wider stretch overlaps another ruling, you'll have to change that one too.
 
 ## Speed
 With a small tolerance, comparing two divisions of a million cuts took 0.2 s. A consensus of a million cuts took 1 to 3 s, whether they came from ten divisions or a thousand. Settling such a consensus took 0.1 to 0.3 s, with no rulings, one for each dispute or one for the whole list.
@@ -99,23 +99,25 @@ Memory is linear, but time also grows with the number of cuts within one toleran
 Divisions and comparisons:
 - A division is made exactly when its input is valid, and its pieces cover the list and meet at its cuts. `compare` and `consensus` refuse only the inputs above, and never loop forever.
 - Cuts are paired in order, at most once, and never beyond the tolerance.
-- No other such pairing has more matches, or as many with less total distance, or ties on both and has more exact matches.
+- Of all such pairings, the one given has the most matches, then the least total distance, and then the most exact matches.
 - Every cut is reported exactly once: in `exact()`, in `near_misses()`, or as missed or extra.
 - Each missed or extra cut is in exactly one difference, which runs between neighboring pairs or to an end of the list. The counts of splits, merges and recuts are as defined above.
 - Each score is exactly its ratio. `agreement()` is perfect just when nothing is missed or extra, and `exact_agreement()` just when every cut is exact.
 - Every `Fraction` is in lowest terms, and `==` and `is_less_than` compare values exactly.
-- Swapping the inputs gives the same pairs, exact matches and near misses. It exchanges missed with extra cuts, the count of splits with that of merges, and `precision()` with `recall()`. It keeps the other counts, the total distance and both agreements.
+- Swapping the inputs pairs the same cuts. It exchanges missed with extra cuts, the count of splits with that of merges, and `precision()` with `recall()`. It keeps the other counts, the total distance and both agreements.
 
 A consensus:
 - Every cut is a vote for exactly one candidate, within the tolerance, and no division votes twice for one. Someone cut at each candidate's position. `accepted()` and `division()` have exactly the candidates with at least `min_support` votes.
 - The strongest candidate is always taken first, and gets each division's nearest unused cut within the tolerance. turns.stet states this in full, with the ties.
-- If `min_support` divisions have a cut within the tolerance of someone's cut, then a cut is accepted at most twice the tolerance from it. It can be that far, since a stronger candidate may take one of those votes, and two such cuts may share one accepted cut.
-- None of the cuts that are left over has `min_support` among the leftovers. A cut that everyone made is accepted at that position, with all their votes.
-- Listing the divisions in another order only renumbers the votes, of rejected candidates too. The disputes keep their order, stretches and disagreements, and their candidates' positions and support. `min_support` changes neither the candidates nor those.
+- If everyone cut at exactly the same position, it's accepted there, with all their votes.
+- If `min_support` divisions have a cut within the tolerance of someone's cut, then there's an accepted cut at most twice the tolerance from it. Two such cuts may end up as one accepted cut.
+- The rejected candidates' votes couldn't be regrouped to give another candidate `min_support`.
+- Listing the divisions in another order only renumbers the votes, and otherwise gives the same candidates and disputes.
+- `min_support` only decides which candidates are accepted. It changes neither the candidates nor the disputes' stretches, disagreements and order.
 
 Disputes:
-- Each candidate that not everyone supports lies inside a dispute. A dispute lists just those that lie in it, and its `disagreements` is their supporters times the other divisions, added up.
-- The positions inside a dispute are an unbroken run of those within the tolerance of such a candidate, which goes on as far as it can. So disputes don't overlap, and they stay inside the list.
+- Every contested candidate, which is one that not everyone supports, lies inside a dispute. A dispute lists just the contested candidates inside it, and its `disagreements` is counted as above.
+- A position is inside a dispute just when it's within the tolerance of a contested candidate, and neighboring such positions are in the same dispute. Disputes don't overlap, and they stay inside the list.
 - Every dispute has a cut that one division made and another didn't.
 - The most disputed comes first, and ties are in the order of the list.
 
@@ -124,17 +126,18 @@ A settlement:
 - The final cuts are exactly the rulings' cuts and the accepted candidates that no ruling covers, in order. A voted cut has its candidate's votes, and a ruled one has just the freed votes that `compare` would pair with it.
 - A ruling has the last word on the positions that it covers. Adding one changes no final cut elsewhere, nor its votes.
 - Each division's account lists each of its cuts once, in order, with the outcome defined above. A cut is outvoted just when its candidate is neither covered nor accepted. No cut is a vote for two final cuts, or for one beyond the tolerance.
-- Every contested candidate is either covered or in exactly one open dispute. Those have the edges, candidates, disagreements, standing cuts and order given above, and hold no covered position.
-- Adding a ruling for every open dispute, with its standing cuts, is never refused, leaves none open and moves no cut.
+- Every contested candidate is either covered or in exactly one open dispute. The open disputes and their standing cuts are as the table above says, and hold no covered position.
+- Confirming every open dispute, by a ruling with its standing cuts, is never refused, leaves none open and moves no cut. It does pair the votes afresh, so a cut that was upheld can become overruled.
 - With no rulings, the division and the disputes are the consensus's own. The order of the rulings changes nothing.
 
 Siding with a division:
-- `side_with` refuses just the calls above, and never loops forever. Its ruling is for the given stretch, and `settle` only refuses it if it overlaps another.
+- `side_with` refuses just the calls above, and never loops forever. A dispute's own stretch can be among those refused.
+- Its ruling is for the given stretch, and `settle` only refuses it if it overlaps another.
 - The ruling has one cut for each vote that the division gave to a covered candidate, at that vote's position, and no other. They're in order.
 - Once it's settled, along with any others, each of its cuts is final and ruled, and is upheld in the division's account. Only another ruling can overrule that division.
 
 ### Where the proofs stop
-They're about calls that return, and don't rule out a panic or limit time or memory. They take Stet's own heap, sorted map and sorts as given. Some indexes and sums are checked at run time, as are the arguments of `Fraction(numerator, denominator)`, which panics if the first is negative or the second isn't positive.
+The proofs don't rule out a panic, since some indexes and sums are only checked at run time, and they don't limit time or memory. They take Stet's own collections and sorts as given. `Fraction(numerator, denominator)` panics if the first is negative or the second isn't positive.
 
 ## What's only tested
 - Nothing overflows at the largest positions and tolerance, and a million cuts a side get the right answer.
