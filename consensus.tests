@@ -1,5 +1,5 @@
 import random
-import ./samples { PieceSize, cuts_of_bits, divisions_after }
+import ./samples { PieceSize, consensus_of, cuts_of_bits, divisions_after }
 
 fn three_readers() -> List<Division> fails Problem {
   [Division(60, [10, 20, 40]), Division(60, [11, 30, 40]), Division(60, [12, 21, 40, 50])]
@@ -19,6 +19,45 @@ test "an accepted cut says who supports it" {
 
 test "the strongest candidate is taken first, even if two weaker ones would have been accepted" {
   expect consensus([Division(5, [1, 2]), Division(5, [2, 3])], 1, 2).division().cuts == [2]
+}
+
+// Lists each candidate's position with those of its votes.
+fn groups(found: Consensus) -> List<(Int, List<Int>)> {
+  found.candidates.map(one => (one.position, one.votes.map(vote => vote.position)))
+}
+
+// Lists each dispute's start, end and disagreements.
+fn disputed(found: Consensus) -> List<(Int, Int, Int)> {
+  found.disputes().map(one => (one.stretch.start, one.stretch.end, one.disagreements))
+}
+
+test "two strays don't move a cut that a majority made, and the farther one is disputed" {
+  found = consensus_of(20, [[10], [10], [10], [11], [12]], 1, 3)
+  expect found.division().cuts == [10]
+  expect groups(found) == [(10, [10, 10, 10, 11]), (12, [12])]
+  expect disputed(found) == [(8, 14, 8)]
+}
+
+test "two strays don't move a cut that 98 others made" {
+  found = consensus_of(20, List<List<Int>>.filled(98, [10]) + [[11], [12]], 1, 51)
+  expect found.division().cuts == [10]
+  expect disputed(found) == [(8, 14, 198)]
+}
+
+test "a majority with less than the support asked for isn't firm" {
+  found = consensus_of(20, [[10], [10], [10], [11], [12]], 1, 4)
+  expect found.division().cuts == [11]
+  expect groups(found) == [(11, [10, 10, 10, 11, 12])] and disputed(found) == []
+}
+
+test "half of the divisions aren't enough to be firm" {
+  expect consensus_of(20, [[10], [10], [11], [12]], 1, 2).division().cuts == [11]
+}
+
+test "a firm position can lose a vote to another, and then isn't firm" {
+  found = consensus_of(20, [[10], [10, 11], [11]], 1, 2)
+  expect found.division().cuts == [10]
+  expect groups(found) == [(10, [10, 10, 11]), (11, [11])]
 }
 
 test "a well-supported cut can lose a vote to a stronger one, twice the tolerance away" {
