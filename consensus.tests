@@ -133,6 +133,24 @@ test "a cut that everyone makes is accepted, and no rejected one could be" (
   }
 }
 
+// Drawn divisions seldom agree exactly, so the first is repeated.
+test "a cut that a majority made is accepted, or another such cut within the tolerance is" (
+  sizes: [List<PieceSize>; 4],
+) {
+  divisions = divisions_after(List.filled(each(1, 2, 4), sizes[0]) + sizes[..])
+  min_support = each(1, 3, 4, 5)
+  found = consensus(divisions, each(1, 3), min_support)
+  majority_cuts = Set.of(divisions.flat_map(division => division.cuts)).filter(cut => {
+    makers = divisions.count(division => division.cuts.has(cut))
+    2 * makers > divisions.size and makers >= min_support
+  })
+
+  kept = found.division().cuts.filter(cut => majority_cuts.has(cut))
+  for cut in majority_cuts {
+    expect kept.any(accepted => (accepted - cut).abs() <= found.tolerance)
+  }
+}
+
 // Numbers the votes as they were before the divisions were put in this order.
 fn renumbered(candidates: [Candidate], order: [Int]) -> List<Candidate> {
   candidates.map(candidate => {

@@ -97,6 +97,26 @@ pub proof fn a_cut_that_everyone_made_is_kept(
   }
 }
 
+// A cut that most people made exactly, and enough of them, can only give way to another such cut.
+pub proof fn a_cut_that_a_majority_made_is_kept(
+  divisions: [Division],
+  tolerance: Int,
+  min_support: Int,
+  cut: Int,
+) {
+  claim if consensus(divisions, tolerance, min_support) returns found
+      and is_majority_cut(divisions, cut, min_support) {
+    any accepted in found.division().cuts {
+      apart(accepted, cut) <= tolerance and is_majority_cut(divisions, accepted, min_support)
+    }
+  }
+}
+
+spec fn is_majority_cut(divisions: [Division], cut: Int, min_support: Int) -> Bool {
+  makers = divisions.count(division => division.cuts.has(cut))
+  2 * makers > divisions.size and makers >= min_support
+}
+
 // How many of the divisions have a cut within the tolerance of this position.
 spec fn supporters(divisions: [List<Int>], position: Int, tolerance: Int) -> Int {
   divisions.count(cuts => cuts.any(cut => apart(cut, position) <= tolerance))
