@@ -1,9 +1,9 @@
 # Notes
 
 ## Open questions about the spec
-1. **What should siding with a division give when one of its votes isn't inside the stretch?** A covered candidate's vote may be up to the tolerance away. With a tolerance of 1, [9], [10, 11] and [10] dispute 9..13, and the first division votes for the candidate at 10 with its 9. The ticket asks for the ruling 9..13 with [9], but that stretch doesn't cover 9, so it can't be settled, and rule 10 forbids it.
+1. **What should siding with a division give when one of its votes isn't inside the stretch?** A covered candidate's vote may be up to the tolerance away. With a tolerance of 1, [9], [10, 11] and [10] dispute 9..13, and the first division votes for the candidate at 10 with its 9. The ticket asks for the ruling 9..13 with [9], but that stretch doesn't cover 9, so it can't be settled, and rule 11 forbids it.
 
-   For now the call is refused, and the problem names the vote. Leaving the vote out would break rules 13 and 14, and widening the stretch would rule on positions that the judge didn't ask about. The other choice is to move the cut into the stretch, which keeps those rules, but makes a cut final where the division didn't put one.
+   For now the call is refused, and the problem names the vote. Leaving the vote out would break rules 14 and 15, and widening the stretch would rule on positions that the judge didn't ask about. The other choice is to move the cut into the stretch, which keeps those rules, but makes a cut final where the division didn't put one.
 
 ## Rules that must always hold
 1. No cut is paired twice, out of order, or with one that's beyond the tolerance.
@@ -14,12 +14,13 @@
 6. A consensus cut really has the support that was asked for, and nobody's cut is counted for two of them.
 7. The order in which divisions are listed doesn't change their consensus, except to renumber the votes.
 8. If enough divisions cut within the tolerance of someone's cut, a cut is accepted at most twice the tolerance away. One that everyone made is accepted where it is.
-9. Every contested cut is in a dispute, and there's no dispute where everyone made the same cuts.
-10. A ruling has the last word on the positions that it covers, and changes no final cut elsewhere, nor its votes.
-11. A settlement accounts for every cut that anyone made exactly once. Each is a vote for at most one final cut, within the tolerance.
-12. Every contested candidate is either covered by a ruling or in exactly one open dispute.
-13. A ruling that sides with a division never overrules that division.
-14. Such a ruling has one cut for each vote that the division gave to a covered candidate, and no other.
+9. If more than half of the divisions, and at least the support asked for, cut at exactly one position, a cut is accepted there, or at another such position within the tolerance.
+10. Every contested cut is in a dispute, and there's no dispute where everyone made the same cuts.
+11. A ruling has the last word on the positions that it covers, and changes no final cut elsewhere, nor its votes.
+12. A settlement accounts for every cut that anyone made exactly once. Each is a vote for at most one final cut, within the tolerance.
+13. Every contested candidate is either covered by a ruling or in exactly one open dispute.
+14. A ruling that sides with a division never overrules that division.
+15. Such a ruling has one cut for each vote that the division gave to a covered candidate, and no other.
 
 ## Other rules
 ### Comparisons
@@ -29,12 +30,12 @@
 
 ### Consensuses
 - A division supports a cut if it has one within the tolerance that isn't counted for another cut.
-- The strongest candidate goes first, even where that loses a cut that everyone marked.
-- Among consensus candidates with equal support, the one whose votes are the least total distance away is taken first, and then the earlier one.
+- Among the firm positions, and then among the rest, the strongest candidate goes first, even where that loses a cut that everyone marked.
+- Among equally firm candidates with equal support, the one whose votes are the least total distance away is taken first, and then the earlier one.
 - If two of a division's cuts are equally near a candidate, the earlier one votes for it.
 - Two votes for one candidate may be up to twice the tolerance apart, since each is measured from the candidate.
 - Unlike pairs, votes can cross: a division's later cut may vote for an earlier candidate.
-- A consensus can be of one or two divisions as well. `min_support` only decides which candidates are accepted, and changes neither them nor the disputes.
+- A consensus can be of one or two divisions as well.
 - A dispute covers the tolerance plus one item on each side of its candidates. Disputes that share an item are joined, and those with equal disagreements are in the order of the list.
 - A dispute weighs all its candidates together, so one person's run of stray cuts can outrank an even split over one cut.
 

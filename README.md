@@ -45,7 +45,9 @@ A score is a `Fraction` in lowest terms, with `==`, `is_less_than` and `to_float
 ## A consensus of several
 `consensus(divisions, tolerance, min_support)` groups all the cuts into `candidates`. It repeatedly takes the position, among those where someone cut, at which the most divisions have an unused cut within the tolerance. Each of them votes with its nearest one, which is then used up. So the strongest candidate wins, even where two weaker ones could have shared its votes, and two divisions may have fewer consensus cuts than `compare` has pairs.
 
-That matters where a piece is only a few tolerances long, since its two ends can become one cut. With a tolerance of 1, the unanimous consensus of [10, 11], [11, 12] and [11, 12] is just [11]. The leftover cuts show up in `disputes()`, and a ruling can put the lost one back.
+Firm positions are taken before all others, so that a few strays can't move a cut that most people made. A position is firm while more than half of the divisions, and at least `min_support`, have an unused cut at exactly that position. With a tolerance of 1 and a support of 3, the consensus of [10], [10], [10], [11] and [12] is [10], and the 12 is disputed. **Where no position is firm, a cut can still land where few made it.** With a support of 4, those five give [11], which has all their votes, and so no dispute. So a `min_support` above a bare majority can change the candidates and the disputes, while all those up to it give the same ones.
+
+The order matters where a piece is only a few tolerances long, since its two ends can become one cut. With a tolerance of 1, the unanimous consensus of [10, 11], [11, 12] and [11, 12] is just [11]. The leftover cuts show up in `disputes()`, and a ruling can put the lost one back.
 
 | A `Consensus` has | Which is |
 |-|-|
@@ -108,12 +110,13 @@ Divisions and comparisons:
 
 A consensus:
 - Every cut is a vote for exactly one candidate, within the tolerance, and no division votes twice for one. Someone cut at each candidate's position. `accepted()` and `division()` have exactly the candidates with at least `min_support` votes.
-- The strongest candidate is always taken first, and gets each division's nearest unused cut within the tolerance. turns.stet states this in full, with the ties.
+- The strongest firm position is always taken first, or the strongest of all if none is firm. It gets each division's nearest unused cut within the tolerance. turns.stet states this in full, with the ties.
+- If more than half of the divisions, and at least `min_support`, cut at exactly one position, a cut is accepted there, or at another such position within the tolerance.
 - If everyone cut at exactly the same position, it's accepted there, with all their votes.
 - If `min_support` divisions have a cut within the tolerance of someone's cut, then there's an accepted cut at most twice the tolerance from it. Two such cuts may end up as one accepted cut.
 - The rejected candidates' votes couldn't be regrouped to give another candidate `min_support`.
 - Listing the divisions in another order only renumbers the votes, and otherwise gives the same candidates and disputes.
-- `min_support` only decides which candidates are accepted. It changes neither the candidates nor the disputes' stretches, disagreements and order.
+- Up to a bare majority, `min_support` only decides which candidates are accepted. It changes neither the candidates nor the disputes' stretches, disagreements and order.
 
 Disputes:
 - Every contested candidate, which is one that not everyone supports, lies inside a dispute. A dispute lists just the contested candidates inside it, and its `disagreements` is counted as above.

@@ -30,6 +30,8 @@ pub Consensus is Equal
 
 // Finds the cuts that at least `min_support` of the divisions support. A division supports a
 // position if it has a cut within `tolerance` of it, which isn't counted for a stronger candidate.
+// A position that more than half of them made exactly, and at least `min_support`, is stronger than
+// any that they didn't.
 pub fn consensus(divisions: [Division], tolerance: Int, min_support: Int) -> Consensus
     fails Problem {
   claim succeeds
@@ -42,7 +44,12 @@ pub fn consensus(divisions: [Division], tolerance: Int, min_support: Int) -> Con
   }
 
   claim if succeeds {
-    is_strongest_first(result.candidates, cuts_of(divisions), tolerance)
+    is_strongest_first(
+      result.candidates,
+      cuts_of(divisions),
+      tolerance,
+      quorum_of(divisions.size, min_support),
+    )
   }
 
   claim if succeeds {
@@ -59,7 +66,8 @@ pub fn consensus(divisions: [Division], tolerance: Int, min_support: Int) -> Con
     fail :different_lengths(length, other.length)
   }
 
-  candidates = voting.candidates(divisions.map(division => division.cuts), tolerance)
+  quorum = max(divisions.size / 2 + 1, min_support)
+  candidates = voting.candidates(divisions.map(division => division.cuts), tolerance, quorum)
   prove every candidate in candidates { candidate.votes.size <= divisions.size } by {
     pigeonhole_in_range(candidate.votes, vote => vote.division, 0, divisions.size)
   }

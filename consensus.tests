@@ -151,6 +151,17 @@ test "a cut that a majority made is accepted, or another such cut within the tol
   }
 }
 
+test "every support up to a bare majority gives the same candidates and disputes" (
+  sizes: [List<PieceSize>; 4],
+) {
+  divisions = divisions_after(List.filled(each(0, 1, 2), sizes[0]) + sizes[..])
+  lowest = consensus(divisions, each(1, 3), 1)
+  for min_support in 2..=divisions.size / 2 + 1 {
+    found = consensus(divisions, lowest.tolerance, min_support)
+    expect found.candidates == lowest.candidates and found.disputes() == lowest.disputes()
+  }
+}
+
 // Numbers the votes as they were before the divisions were put in this order.
 fn renumbered(candidates: [Candidate], order: [Int]) -> List<Candidate> {
   candidates.map(candidate => {

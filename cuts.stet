@@ -27,8 +27,8 @@ import ./rules {
   share_no_vote,
 }
 import ./turns {
-  after_turn, is_left, is_strongest_first, is_whole_count, left_after, standing, took_turns,
-  vote_from,
+  after_turn, is_ahead, is_firm, is_left, is_strongest_first, is_whole_count, left_after, makers,
+  quorum_of, standing, took_turns, vote_from,
 }
 import ./voting
 

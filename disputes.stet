@@ -22,7 +22,7 @@ pub data OpenDispute {
 }
 
 // Returns the disputed stretches, with the most disputed first, and ties in the order of the list.
-// They don't overlap, and don't depend on `min_support`.
+// They don't overlap, and are the same for every `min_support` up to a bare majority.
 pub fn Consensus.disputes(self) -> List<Dispute> {
   claim every j in 0..result.size {
     every i in 0..j {

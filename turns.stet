@@ -27,7 +27,7 @@ pub spec fn is_nearer(one: Int, other: Int, position: Int) -> Bool {
     or (apart(one, position) == apart(other, position) and one < other)
 }
 
-// How strong a position is: how many divisions would vote for it, and from how far away in all.
+// How many divisions would vote for a position, and from how far away in all.
 pub spec data Standing { support: Int, distance: Int, position: Int }
 
 pub spec fn standing(left: [List<Int>], position: Int, tolerance: Int) -> Standing {
@@ -48,11 +48,38 @@ pub spec fn is_left(left: [List<Int>], position: Int) -> Bool {
   any cuts in left { cuts.has(position) }
 }
 
-pub spec fn is_strongest(left: [List<Int>], position: Int, tolerance: Int) -> Bool {
+// How many divisions have a cut at exactly this position.
+pub spec fn makers(left: [List<Int>], position: Int) -> Int {
+  left.count(cuts => cuts.has(position))
+}
+
+// The fewest makers that are more than half of the divisions, and at least the support asked for.
+pub spec fn quorum_of(division_count: Int, min_support: Int) -> Int {
+  if 2 * min_support > division_count { min_support } else { division_count / 2 + 1 }
+}
+
+pub spec fn is_firm(left: [List<Int>], position: Int, quorum: Int) -> Bool {
+  makers(left, position) >= quorum
+}
+
+// A firm position is stronger than any that isn't. Otherwise their standings decide.
+pub spec fn is_stronger(
+  left: [List<Int>],
+  one: Int,
+  other: Int,
+  tolerance: Int,
+  quorum: Int,
+) -> Bool {
+  if is_firm(left, one, quorum) != is_firm(left, other, quorum) {
+    return is_firm(left, one, quorum)
+  }
+
+  is_ahead(standing(left, one, tolerance), standing(left, other, tolerance))
+}
+
+pub spec fn is_strongest(left: [List<Int>], position: Int, tolerance: Int, quorum: Int) -> Bool {
   is_left(left, position) and every other: Int {
-    if is_left(left, other) {
-      not is_ahead(standing(left, other, tolerance), standing(left, position, tolerance))
-    }
+    if is_left(left, other) { not is_stronger(left, other, position, tolerance, quorum) }
   }
 }
 
@@ -88,17 +115,27 @@ pub spec fn left_after(taken: [Candidate], divisions: [List<Int>], tolerance: In
 }
 
 // Whether each candidate was the strongest at its turn, and got all the votes that it could.
-pub spec fn took_turns(taken: [Candidate], divisions: [List<Int>], tolerance: Int) -> Bool {
+pub spec fn took_turns(
+  taken: [Candidate],
+  divisions: [List<Int>],
+  tolerance: Int,
+  quorum: Int,
+) -> Bool {
   last = taken.last() else return true
   earlier = taken[..taken.size - 1]
   left = left_after(earlier, divisions, tolerance)
-  took_turns(earlier, divisions, tolerance)
-    and is_strongest(left, last.position, tolerance)
+  took_turns(earlier, divisions, tolerance, quorum)
+    and is_strongest(left, last.position, tolerance, quorum)
     and are_all_votes(last.votes, left, last.position, tolerance)
 }
 
-pub spec fn is_whole_count(taken: [Candidate], divisions: [List<Int>], tolerance: Int) -> Bool {
-  took_turns(taken, divisions, tolerance)
+pub spec fn is_whole_count(
+  taken: [Candidate],
+  divisions: [List<Int>],
+  tolerance: Int,
+  quorum: Int,
+) -> Bool {
+  took_turns(taken, divisions, tolerance, quorum)
     and every cut: Int { not is_left(left_after(taken, divisions, tolerance), cut) }
 }
 
@@ -107,8 +144,9 @@ pub spec fn is_strongest_first(
   candidates: [Candidate],
   divisions: [List<Int>],
   tolerance: Int,
+  quorum: Int,
 ) -> Bool {
   any taken: List<Candidate> {
-    is_permutation(candidates, taken) and is_whole_count(taken, divisions, tolerance)
+    is_permutation(candidates, taken) and is_whole_count(taken, divisions, tolerance, quorum)
   }
 }

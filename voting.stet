@@ -1,6 +1,9 @@
 // Groups the cuts of several divisions into candidates for their consensus.
 //
 // It repeatedly takes the position that has the most support among the cuts that are still free.
+// Firm positions go before all others, so that a few strays can't move what most people agree on. A
+// position is firm while `quorum` divisions have a free cut at exactly that position.
+//
 // Only a position where someone cut can be a candidate. Otherwise two cuts that are too far apart
 // to mean the same thing could support a point between them.
 
@@ -12,8 +15,9 @@ import ./rules {
   apart, has_fair_votes, is_counted, is_fair_count, is_rising, is_someones_cut, share_no_vote,
 }
 import ./turns {
-  Standing, after_turn, are_all_votes, has_vote, is_ahead, is_left, is_nearer, is_strongest,
-  is_strongest_first, is_whole_count, left_after, standing, took_turns, vote_from,
+  Standing, after_turn, are_all_votes, has_vote, is_ahead, is_firm, is_left, is_nearer,
+  is_strongest, is_strongest_first, is_whole_count, left_after, makers, standing, took_turns,
+  vote_from,
 }
 
 // One division's cut. `division` is an index into the divisions that were given.
@@ -29,56 +33,60 @@ pub fn Candidate.support(self) -> Int { @votes.size }
 type FreeCuts = SortedMap<Int, ()>
 
 // The order in which candidates are taken. It doesn't depend on the order of the divisions.
-data Rank { support: Size, distance: i128, position: Int }
+data Rank { is_firm: Bool, support: Size, distance: i128, position: Int }
 
-fn Candidate.rank(self) -> Rank {
+fn Candidate.rank(self, quorum: Int) -> Rank {
+  claim result.is_firm == (exact_count(@votes, @position) >= quorum)
   claim result.support == @votes.size and result.position == @position
   claim result.distance == distance_of(@votes, @position)
 
+  is_firm = @votes.count(vote => vote.position == @position) >= quorum
   distance = @votes.sum(vote => i128((vote.position - @position).abs()))
-  Rank { support: @support(), distance, position: @position }
+  Rank { is_firm, support: @support(), distance, position: @position }
 }
 
 fn goes_before(a: Rank, b: Rank) -> Bool {
-  claim result == is_ahead(a.as_standing(), b.as_standing())
+  claim result
+    == if a.is_firm != b.is_firm { a.is_firm } else { is_ahead(a.as_standing(), b.as_standing()) }
 
+  if a.is_firm != b.is_firm { return a.is_firm }
   (-a.support, a.distance, a.position) < (-b.support, b.distance, b.position)
 }
 
 // Returns candidates in order of position. Every cut is a vote for exactly one of them.
-pub fn candidates(divisions: [List<Int>], tolerance: Int) -> List<Candidate> {
+pub fn candidates(divisions: [List<Int>], tolerance: Int, quorum: Int) -> List<Candidate> {
   proved require tolerance >= 0
   claim is_fair_count(result, divisions, tolerance)
-  claim is_strongest_first(result, divisions, tolerance)
+  claim is_strongest_first(result, divisions, tolerance, quorum)
 
-  var chosen = take_turns(divisions, tolerance)
-  proof turns_are_fair(chosen, divisions, tolerance)
+  var chosen = take_turns(divisions, tolerance, quorum)
+  proof turns_are_fair(chosen, divisions, tolerance, quorum)
   chosen.sort_by(candidate => candidate.position)
   chosen
 }
 
 // Returns the candidates in the order in which they're taken.
-fn take_turns(divisions: [List<Int>], tolerance: Int) -> List<Candidate> {
+fn take_turns(divisions: [List<Int>], tolerance: Int, quorum: Int) -> List<Candidate> {
   proved require tolerance >= 0
-  claim is_whole_count(result, divisions, tolerance)
+  claim is_whole_count(result, divisions, tolerance, quorum)
   claim terminates
 
   var free = divisions.map(cuts => all_free(cuts))
   prove holds(free, divisions)
   index = CutIndex(divisions)
-  var queue = first_queue(divisions, index, free, tolerance)
+  var queue = first_queue(divisions, index, free, tolerance, quorum)
 
   // A rank only gets worse as cuts are used up. So if the first in the queue is still what it was,
   // it's the best of all, and the others needn't be brought up to date.
   var chosen = List<Candidate>()
   loop {
-    invariant took_turns(chosen, divisions, tolerance)
+    invariant took_turns(chosen, divisions, tolerance, quorum)
     invariant holds(free, left_after(chosen, divisions, tolerance))
     invariant is_heap(queue.items(), goes_before)
-    invariant are_queued(queue.items(), left_after(chosen, divisions, tolerance), tolerance)
+    invariant are_queued(queue.items(), left_after(chosen, divisions, tolerance), tolerance, quorum)
     decreases (
       queue.size,
-      stale_count(queue.items(), left_after(chosen, divisions, tolerance), tolerance),
+      stale_count(queue.items(), left_after(chosen, divisions, tolerance), tolerance, quorum),
     )
 
     spec left = left_after(chosen, divisions, tolerance)
@@ -95,19 +103,19 @@ fn take_turns(divisions: [List<Int>], tolerance: Int) -> List<Candidate> {
     candidate = gather(free, voters, queued.position, tolerance)
     proof gathered_are_all(candidate.votes, free, left, queued.position, tolerance)
     proof votes_make_standing(candidate.votes, left, queued.position, tolerance)
-    rank = candidate.rank()
-    prove rank.as_standing() == standing(left, queued.position, tolerance)
+    rank = candidate.rank(quorum)
+    prove rank.is_true_of(left, queued.position, tolerance, quorum)
     if rank == queued {
-      prove is_strongest(left, queued.position, tolerance)
+      prove is_strongest(left, queued.position, tolerance, quorum)
       spec before = free
       use_up(edit free, candidate.votes)
       proof votes_leave(before, free, left, candidate, tolerance)
-      proof queue_outlasts_turn(queue.items(), left, queued.position, tolerance)
+      proof queue_outlasts_turn(queue.items(), left, queued.position, tolerance, quorum)
       chosen.push(candidate)
     } else {
       spec rest = queue.items()
       queue.push(rank, goes_before)
-      proof requeuing_helps(waiting, rest, queue.items(), queued, rank, left, tolerance)
+      proof requeuing_helps(waiting, rest, queue.items(), queued, rank, left, tolerance, quorum)
     }
   }
 
@@ -120,9 +128,11 @@ fn first_queue(
   index: CutIndex,
   free: [FreeCuts],
   tolerance: Int,
+  quorum: Int,
 ) -> Heap<Rank> {
   proved require index.has_cuts_of(divisions), holds(free, divisions), tolerance >= 0
-  claim is_heap(result.items(), goes_before) and are_queued(result.items(), divisions, tolerance)
+  claim is_heap(result.items(), goes_before)
+    and are_queued(result.items(), divisions, tolerance, quorum)
 
   positions = index.positions()
   prove every position: Int {
@@ -135,14 +145,12 @@ fn first_queue(
     candidate = gather(free, voters, position, tolerance)
     proof gathered_are_all(candidate.votes, free, divisions, position, tolerance)
     proof votes_make_standing(candidate.votes, divisions, position, tolerance)
-    candidate.rank()
+    candidate.rank(quorum)
   })
 
-  prove every at, rank in ranks {
-    rank.as_standing() == standing(divisions, positions[at], tolerance)
-  }
+  prove every at, rank in ranks { rank.is_true_of(divisions, positions[at], tolerance, quorum) }
 
-  prove are_queued(ranks, divisions, tolerance)
+  prove are_queued(ranks, divisions, tolerance, quorum)
   Heap.of(ranks, goes_before)
 }
 

@@ -1,8 +1,8 @@
 import ./samples { PieceSize, cuts_after, cuts_of_bits }
 
-// Lists each candidate's position with those of its votes.
+// Lists each candidate's position with those of its votes, where a bare majority is firm.
 fn groups(divisions: [List<Int>], tolerance: Int) -> List<(Int, List<Int>)> {
-  candidates(divisions, tolerance)
+  candidates(divisions, tolerance, divisions.size / 2 + 1)
     .map(found => (found.position, found.votes.map(vote => vote.position)))
 }
 
@@ -19,16 +19,23 @@ test "a tie goes to the least distance, and then to the earlier position" {
   expect groups([[10], [9]], 1) == [(9, [10, 9])]
 }
 
+test "a firm position goes before one with more support, but among firm ones the support decides" {
+  expect groups([[10], [10], [10], [11], [12]], 1) == [(10, [10, 10, 10, 11]), (12, [12])]
+  expect groups([[10, 11], [10, 11], [10, 11], [12], [12]], 1)
+    == [(10, [10, 10, 10]), (11, [11, 11, 11, 12, 12])]
+}
+
 test "a division votes once for a candidate, and its cut is counted once" {
   expect groups([[9, 11], [10], [10]], 1) == [(10, [9, 10, 10]), (11, [11])]
 }
 
 // Works out every position's support again for each candidate that it takes.
-fn plain_candidates(divisions: [List<Int>], tolerance: Int) -> List<Candidate> {
+fn plain_candidates(divisions: [List<Int>], tolerance: Int, quorum: Int) -> List<Candidate> {
   var left = copy divisions, chosen = List<Candidate>()
   loop {
     options = left.flat_map(cuts => cuts).map(position => plain_votes(left, position, tolerance))
-    best = options.min_by(option => {
+    firm = options.filter(option => left.count(cuts => cuts.has(option.position)) >= quorum)
+    best = (if firm.is_empty() { options } else { firm }).min_by(option => {
       distance = option.votes.sum(vote => (vote.position - option.position).abs())
       (-option.votes.size, distance, option.position)
     }) else return chosen.sorted_by(candidate => candidate.position)
@@ -52,21 +59,25 @@ fn plain_votes(left: [List<Int>], position: Int, tolerance: Int) -> Candidate {
 
 test "any three divisions of 5 items agree with the plain version" {
   tolerance = each(0, 1, 2, 4)
+  quorum = each(2, 3)
   for bits in 0..1 << 12 {
     divisions = List.filled_by(3, k => cuts_of_bits((bits >> (4 * k)) & 15))
-    expect candidates(divisions, tolerance) == plain_candidates(divisions, tolerance)
+    expect candidates(divisions, tolerance, quorum)
+      == plain_candidates(divisions, tolerance, quorum)
   }
 }
 
 test "more and longer divisions agree with the plain version" (sizes: [List<PieceSize>; 5]) {
   divisions = sizes.map(own => cuts_after(own))
   tolerance = each(1, 3, 1000)
-  expect candidates(divisions, tolerance) == plain_candidates(divisions, tolerance)
+  quorum = each(3, 5)
+  expect candidates(divisions, tolerance, quorum) == plain_candidates(divisions, tolerance, quorum)
 }
 
 test "many divisions with few cuts agree with the plain version" (cuts: List<(u8, u8)>) {
   var divisions = List<List<Int>>.filled(12, [])
   for (division, position) in cuts { divisions[division % 12].push_unique(Int(position % 40) + 1) }
   tolerance = each(0, 1, 3)
-  expect candidates(divisions, tolerance) == plain_candidates(divisions, tolerance)
+  quorum = each(2, 7)
+  expect candidates(divisions, tolerance, quorum) == plain_candidates(divisions, tolerance, quorum)
 }

@@ -25,6 +25,7 @@ pub proof fn reordering_only_renumbers_the_votes(
       cuts_of(a),
       cuts_of(b),
       tolerance,
+      quorum_of(a.size, min_support),
     )
     same_are_accepted(one.candidates, other.candidates, min_support)
   }
@@ -89,25 +90,27 @@ proof fn one_count_is_strongest_first(
   a: [List<Int>],
   b: [List<Int>],
   tolerance: Int,
+  quorum: Int,
 ) {
   require is_permutation(a, b), is_rising(positions_of(one)), is_rising(positions_of(other))
-  require is_strongest_first(one, a, tolerance), is_strongest_first(other, b, tolerance)
+  require is_strongest_first(one, a, tolerance, quorum),
+    is_strongest_first(other, b, tolerance, quorum)
   claim are_renumbered(one, other, a, b)
 
   prove every ours: List<Candidate> {
     every theirs: List<Candidate> {
       if is_permutation(one, ours)
-          and is_whole_count(ours, a, tolerance)
+          and is_whole_count(ours, a, tolerance, quorum)
           and is_permutation(other, theirs)
-          and is_whole_count(theirs, b, tolerance) {
+          and is_whole_count(theirs, b, tolerance, quorum) {
         are_renumbered(one, other, a, b)
       }
     }
   } by {
     size = min(ours.size, theirs.size)
-    earlier_turns(ours, a, tolerance, size)
-    earlier_turns(theirs, b, tolerance, size)
-    turns_are_the_same(ours[..size], theirs[..size], a, b, tolerance)
+    earlier_turns(ours, a, tolerance, quorum, size)
+    earlier_turns(theirs, b, tolerance, quorum, size)
+    turns_are_the_same(ours[..size], theirs[..size], a, b, tolerance, quorum)
     sorting_keeps_them_alike(one, other, ours, theirs, a, b)
   }
 }
@@ -133,16 +136,22 @@ proof fn sorting_keeps_them_alike(
   }
 }
 
-proof fn earlier_turns(taken: [Candidate], divisions: [List<Int>], tolerance: Int, size: Int) {
-  require took_turns(taken, divisions, tolerance), 0 <= size <= taken.size
+proof fn earlier_turns(
+  taken: [Candidate],
+  divisions: [List<Int>],
+  tolerance: Int,
+  quorum: Int,
+  size: Int,
+) {
+  require took_turns(taken, divisions, tolerance, quorum), 0 <= size <= taken.size
   decreases taken.size
-  claim took_turns(taken[..size], divisions, tolerance)
+  claim took_turns(taken[..size], divisions, tolerance, quorum)
   claim if size < taken.size {
     is_left(left_after(taken[..size], divisions, tolerance), taken[size].position)
   }
 
   if size < taken.size {
-    earlier_turns(taken[..taken.size - 1], divisions, tolerance, size)
+    earlier_turns(taken[..taken.size - 1], divisions, tolerance, quorum, size)
   }
 }
 
@@ -154,9 +163,10 @@ proof fn turns_are_the_same(
   a: [List<Int>],
   b: [List<Int>],
   tolerance: Int,
+  quorum: Int,
 ) {
   require is_permutation(a, b), ours.size == theirs.size
-  require took_turns(ours, a, tolerance), took_turns(theirs, b, tolerance)
+  require took_turns(ours, a, tolerance, quorum), took_turns(theirs, b, tolerance, quorum)
   decreases ours.size
   claim are_renumbered(ours, theirs, a, b)
   claim is_permutation(left_after(ours, a, tolerance), left_after(theirs, b, tolerance))
@@ -171,7 +181,7 @@ proof fn turns_are_the_same(
   if ours.last() is some(one) and theirs.last() is some(other) {
     our_left = left_after(ours[..ours.size - 1], a, tolerance)
     their_left = left_after(theirs[..theirs.size - 1], b, tolerance)
-    turns_are_the_same(ours[..ours.size - 1], theirs[..theirs.size - 1], a, b, tolerance)
+    turns_are_the_same(ours[..ours.size - 1], theirs[..theirs.size - 1], a, b, tolerance, quorum)
     order_is_ignored(our_left, their_left, one.position, tolerance)
     order_is_ignored(our_left, their_left, other.position, tolerance)
     prove one.position == other.position
@@ -183,6 +193,7 @@ proof fn turns_are_the_same(
 proof fn order_is_ignored(a: [List<Int>], b: [List<Int>], position: Int, tolerance: Int) {
   require is_permutation(a, b)
   claim is_left(a, position) == is_left(b, position)
+  claim makers(a, position) == makers(b, position)
   claim standing(a, position, tolerance) == standing(b, position, tolerance)
   claim is_permutation(after_turn(a, position, tolerance), after_turn(b, position, tolerance))
 }

@@ -1,4 +1,5 @@
-// The disputes depend on neither the order of the divisions nor `min_support`.
+// The disputes don't depend on the order of the divisions, nor on a `min_support` that's at most a
+// bare majority.
 part of cuts
 
 pub proof fn reordering_keeps_the_disputes(
@@ -20,12 +21,13 @@ pub proof fn reordering_keeps_the_disputes(
   }
 }
 
-pub proof fn min_support_only_decides_what_is_accepted(
+pub proof fn support_up_to_a_bare_majority_only_decides_what_is_accepted(
   divisions: [Division],
   tolerance: Int,
   low: Int,
   high: Int,
 ) {
+  require max(low, high) <= divisions.size / 2 + 1
   claim if consensus(divisions, tolerance, low) returns one
       and consensus(divisions, tolerance, high) returns other {
     one.candidates == other.candidates and are_same_disputes(one.disputes(), other.disputes())

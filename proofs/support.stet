@@ -51,10 +51,11 @@ pub proof fn no_other_cut_could_be_accepted(
 
   if consensus(divisions, tolerance, min_support) returns found {
     all = cuts_of(divisions)
+    quorum = quorum_of(divisions.size, min_support)
     spare = spare_cuts(found.accepted(), all)
     prove every taken: List<Candidate> {
       if is_permutation(found.candidates, taken)
-          and is_whole_count(taken, all, tolerance)
+          and is_whole_count(taken, all, tolerance, quorum)
           and is_left(spare, cut) {
         supporters(spare, cut, tolerance) < min_support
       }
@@ -64,7 +65,7 @@ pub proof fn no_other_cut_could_be_accepted(
           if candidate.votes.size >= min_support { found.accepted().has(candidate) }
         }
 
-        spare_cuts_stay(taken, all, spare, cut, tolerance, min_support)
+        spare_cuts_stay(taken, all, spare, cut, tolerance, quorum, min_support)
         prove is_left(left_after(taken, all, tolerance), cut)
       }
     }
@@ -85,12 +86,13 @@ pub proof fn a_cut_that_everyone_made_is_kept(
 
   if consensus(divisions, tolerance, min_support) returns found {
     all = cuts_of(divisions)
+    quorum = quorum_of(divisions.size, min_support)
     prove every taken: List<Candidate> {
-      if is_permutation(found.candidates, taken) and is_whole_count(taken, all, tolerance) {
+      if is_permutation(found.candidates, taken) and is_whole_count(taken, all, tolerance, quorum) {
         has_unanimous(found.candidates, cut, divisions.size)
       }
     } by {
-      shared_cut_stays(taken, all, cut, tolerance)
+      shared_cut_stays(taken, all, cut, tolerance, quorum)
       prove not is_left(left_after(taken, all, tolerance), cut)
       prove not left_after(taken, all, tolerance)[0].has(cut)
     }
@@ -108,6 +110,24 @@ pub proof fn a_cut_that_a_majority_made_is_kept(
       and is_majority_cut(divisions, cut, min_support) {
     any accepted in found.division().cuts {
       apart(accepted, cut) <= tolerance and is_majority_cut(divisions, accepted, min_support)
+    }
+  }
+
+  if consensus(divisions, tolerance, min_support) returns found
+      and is_majority_cut(divisions, cut, min_support) {
+    all = cuts_of(divisions)
+    quorum = quorum_of(divisions.size, min_support)
+    prove every position: Int {
+      is_majority_cut(divisions, position, min_support) == is_firm(all, position, quorum)
+    }
+
+    prove every taken: List<Candidate> {
+      if is_permutation(found.candidates, taken) and is_whole_count(taken, all, tolerance, quorum) {
+        has_firm_near(found.candidates, all, cut, tolerance, quorum)
+      }
+    } by {
+      firm_cut_stays(taken, all, cut, tolerance, quorum)
+      prove not is_left(left_after(taken, all, tolerance), cut)
     }
   }
 }
@@ -137,6 +157,22 @@ spec fn has_unanimous(candidates: [Candidate], cut: Int, division_count: Int) ->
     candidate.position == cut
       and candidate.votes.size == division_count
       and every vote in candidate.votes { vote.position == cut }
+  }
+}
+
+// Whether a candidate within the tolerance was firm from the start, and has at least a quorum's
+// votes.
+spec fn has_firm_near(
+  candidates: [Candidate],
+  divisions: [List<Int>],
+  cut: Int,
+  tolerance: Int,
+  quorum: Int,
+) -> Bool {
+  any candidate in candidates {
+    apart(candidate.position, cut) <= tolerance
+      and is_firm(divisions, candidate.position, quorum)
+      and candidate.votes.size >= quorum
   }
 }
 
@@ -171,9 +207,11 @@ proof fn spare_cuts_stay(
   spare: [List<Int>],
   cut: Int,
   tolerance: Int,
+  quorum: Int,
   min_support: Int,
 ) {
-  require took_turns(taken, divisions, tolerance), are_among(spare, divisions)
+  require took_turns(taken, divisions, tolerance, quorum), are_among(spare, divisions)
+  require tolerance >= 0, quorum >= min_support
   require 0 < cut < Int.max_value(),
     is_left(spare, cut),
     supporters(spare, cut, tolerance) >= min_support
@@ -189,7 +227,7 @@ proof fn spare_cuts_stay(
   if taken.last() is some(last) {
     earlier = taken[..taken.size - 1]
     left = left_after(earlier, divisions, tolerance)
-    spare_cuts_stay(earlier, divisions, spare, cut, tolerance, min_support)
+    spare_cuts_stay(earlier, divisions, spare, cut, tolerance, quorum, min_support)
     support_grows(spare, left, cut, tolerance)
     voting.votes_make_standing(last.votes, left, last.position, tolerance)
     prove last.votes.size >= min_support
@@ -197,9 +235,15 @@ proof fn spare_cuts_stay(
 }
 
 // Only a candidate whose votes are all exact can go before a cut that everyone still has.
-proof fn shared_cut_stays(taken: [Candidate], divisions: [List<Int>], cut: Int, tolerance: Int) {
-  require took_turns(taken, divisions, tolerance), tolerance >= 0, 0 < cut < Int.max_value()
-  require every cuts in divisions { cuts.has(cut) }
+proof fn shared_cut_stays(
+  taken: [Candidate],
+  divisions: [List<Int>],
+  cut: Int,
+  tolerance: Int,
+  quorum: Int,
+) {
+  require took_turns(taken, divisions, tolerance, quorum), tolerance >= 0, 0 < cut < Int.max_value()
+  require every cuts in divisions { cuts.has(cut) }, quorum <= divisions.size
   decreases taken.size
   claim has_unanimous(taken, cut, divisions.size)
     or every cuts in left_after(taken, divisions, tolerance) { cuts.has(cut) }
@@ -207,15 +251,62 @@ proof fn shared_cut_stays(taken: [Candidate], divisions: [List<Int>], cut: Int, 
   if taken.last() is some(last) {
     earlier = taken[..taken.size - 1]
     left = left_after(earlier, divisions, tolerance)
-    shared_cut_stays(earlier, divisions, cut, tolerance)
+    shared_cut_stays(earlier, divisions, cut, tolerance, quorum)
     if not has_unanimous(earlier, cut, divisions.size) {
       prove every cuts in left { vote_from(cuts, cut, tolerance) == cut }
       prove standing(left, cut, tolerance).support == left.size
       prove standing(left, cut, tolerance).distance == 0
       voting.votes_make_standing(last.votes, left, last.position, tolerance)
       prove is_left(left, cut)
+      prove makers(left, cut) == left.size
+      prove not is_ahead(standing(left, cut, tolerance), standing(left, last.position, tolerance))
       prove last.votes.size == left.size
       prove every vote in last.votes { vote.position == last.position }
     }
+  }
+}
+
+// Only a firm position can go before a firm cut, and only one within the tolerance takes its votes.
+proof fn firm_cut_stays(
+  taken: [Candidate],
+  divisions: [List<Int>],
+  cut: Int,
+  tolerance: Int,
+  quorum: Int,
+) {
+  require took_turns(taken, divisions, tolerance, quorum), tolerance >= 0, quorum > 0
+  require is_firm(divisions, cut, quorum)
+  decreases taken.size
+  claim has_firm_near(taken, divisions, cut, tolerance, quorum)
+    or is_firm(left_after(taken, divisions, tolerance), cut, quorum)
+
+  if taken.last() is some(last) {
+    earlier = taken[..taken.size - 1]
+    left = left_after(earlier, divisions, tolerance)
+    firm_cut_stays(earlier, divisions, cut, tolerance, quorum)
+    if not has_firm_near(earlier, divisions, cut, tolerance, quorum) {
+      prove is_left(left, cut)
+      prove is_firm(left, last.position, quorum)
+      if apart(last.position, cut) <= tolerance {
+        voting.votes_make_standing(last.votes, left, last.position, tolerance)
+        makers_grow(left, divisions, last.position)
+      } else {
+        makers_grow(left, after_turn(left, last.position, tolerance), cut)
+      }
+    }
+  }
+}
+
+proof fn makers_grow(fewer: [List<Int>], more: [List<Int>], position: Int) {
+  require fewer.size == more.size,
+    every index, cuts in fewer {
+      if cuts.has(position) { more[index].has(position) }
+    }
+
+  decreases fewer.size
+  claim makers(fewer, position) <= makers(more, position)
+
+  if fewer.size > 0 {
+    makers_grow(fewer[..fewer.size - 1], more[..more.size - 1], position)
   }
 }

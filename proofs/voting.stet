@@ -104,8 +104,23 @@ spec fn distance_of(votes: [Vote], position: Int) -> Int {
   votes.sum(vote => apart(vote.position, position))
 }
 
+spec fn exact_count(votes: [Vote], position: Int) -> Int {
+  votes.count(vote => vote.position == position)
+}
+
 spec fn Rank.as_standing(self) -> Standing {
   Standing { support: @support, distance: @distance, position: @position }
+}
+
+spec fn Rank.is_true_of(
+  self,
+  left: [List<Int>],
+  position: Int,
+  tolerance: Int,
+  quorum: Int,
+) -> Bool {
+  @is_firm == is_firm(left, position, quorum)
+    and @as_standing() == standing(left, position, tolerance)
 }
 
 pub proof fn votes_make_standing(votes: [Vote], left: [List<Int>], position: Int, tolerance: Int) {
@@ -113,6 +128,7 @@ pub proof fn votes_make_standing(votes: [Vote], left: [List<Int>], position: Int
   decreases left.size
   claim standing(left, position, tolerance)
     == Standing { support: votes.size, distance: distance_of(votes, position), position }
+  claim if tolerance >= 0 { makers(left, position) == exact_count(votes, position) }
 
   if left.last() is some(cuts) {
     earlier = left[..left.size - 1]
@@ -145,22 +161,29 @@ proof fn votes_leave(
 }
 
 // Each cut that's left has a rank in the queue, which is at least as good as its true one.
-spec fn are_queued(queue: [Rank], left: [List<Int>], tolerance: Int) -> Bool {
+spec fn are_queued(queue: [Rank], left: [List<Int>], tolerance: Int, quorum: Int) -> Bool {
   every position: Int {
-    if is_left(left, position) { is_queued(queue, left, position, tolerance) }
+    if is_left(left, position) { is_queued(queue, left, position, tolerance, quorum) }
   }
 }
 
-spec fn is_queued(queue: [Rank], left: [List<Int>], position: Int, tolerance: Int) -> Bool {
+spec fn is_queued(
+  queue: [Rank],
+  left: [List<Int>],
+  position: Int,
+  tolerance: Int,
+  quorum: Int,
+) -> Bool {
   any rank in queue {
     rank.position == position
+      and (rank.is_firm or not is_firm(left, position, quorum))
       and not is_ahead(standing(left, position, tolerance), rank.as_standing())
   }
 }
 
 // How many ranks are out of date. Between two turns, each is only brought up to date once.
-spec fn stale_count(queue: [Rank], left: [List<Int>], tolerance: Int) -> Int {
-  queue.count(rank => rank.as_standing() != standing(left, rank.position, tolerance))
+spec fn stale_count(queue: [Rank], left: [List<Int>], tolerance: Int, quorum: Int) -> Int {
+  queue.count(rank => not rank.is_true_of(left, rank.position, tolerance, quorum))
 }
 
 proof fn requeuing_helps(
@@ -171,29 +194,40 @@ proof fn requeuing_helps(
   fresh: Rank,
   left: [List<Int>],
   tolerance: Int,
+  quorum: Int,
 ) {
   require is_permutation(rest + [stale], before), is_permutation(after, rest + [fresh])
-  require fresh.as_standing() == standing(left, stale.position, tolerance), stale != fresh
-  require are_queued(before, left, tolerance)
-  claim are_queued(after, left, tolerance)
-  claim 0 <= stale_count(after, left, tolerance) < stale_count(before, left, tolerance)
+  require fresh.is_true_of(left, stale.position, tolerance, quorum), stale != fresh
+  require are_queued(before, left, tolerance, quorum)
+  claim are_queued(after, left, tolerance, quorum)
+  claim 0
+    <= stale_count(after, left, tolerance, quorum)
+    < stale_count(before, left, tolerance, quorum)
 
   prove after.has(fresh) and every other in rest { after.has(other) }
-  prove stale_count(after, left, tolerance) == stale_count(rest, left, tolerance)
+  prove stale_count(after, left, tolerance, quorum) == stale_count(rest, left, tolerance, quorum)
 }
 
-proof fn queue_outlasts_turn(queue: [Rank], left: [List<Int>], taken: Int, tolerance: Int) {
+proof fn queue_outlasts_turn(
+  queue: [Rank],
+  left: [List<Int>],
+  taken: Int,
+  tolerance: Int,
+  quorum: Int,
+) {
   require tolerance >= 0
   require every position: Int {
-    if is_left(left, position) and position != taken { is_queued(queue, left, position, tolerance) }
+    if is_left(left, position) and position != taken {
+      is_queued(queue, left, position, tolerance, quorum)
+    }
   }
 
   spec after = after_turn(left, taken, tolerance)
 
-  claim are_queued(queue, after, tolerance)
+  claim are_queued(queue, after, tolerance, quorum)
 
   prove every position: Int {
-    if is_left(after, position) { is_queued(queue, after, position, tolerance) }
+    if is_left(after, position) { is_queued(queue, after, position, tolerance, quorum) }
   } by {
     prove is_left(left, position) and position != taken
     no_turn_improves(left, taken, position, tolerance)
@@ -206,14 +240,15 @@ proof fn no_turn_improves(left: [List<Int>], taken: Int, position: Int, toleranc
     standing(after_turn(left, taken, tolerance), position, tolerance),
     standing(left, position, tolerance),
   )
+  claim makers(after_turn(left, taken, tolerance), position) <= makers(left, position)
 
   if left.size > 0 {
     no_turn_improves(left[..left.size - 1], taken, position, tolerance)
   }
 }
 
-proof fn turns_are_fair(taken: [Candidate], divisions: [List<Int>], tolerance: Int) {
-  require took_turns(taken, divisions, tolerance), tolerance >= 0
+proof fn turns_are_fair(taken: [Candidate], divisions: [List<Int>], tolerance: Int, quorum: Int) {
+  require took_turns(taken, divisions, tolerance, quorum), tolerance >= 0
   decreases taken.size
 
   spec left = left_after(taken, divisions, tolerance)
@@ -223,7 +258,7 @@ proof fn turns_are_fair(taken: [Candidate], divisions: [List<Int>], tolerance: I
   claim are_left_or_counted(left, taken, divisions)
 
   if taken.size > 0 {
-    turns_are_fair(taken[..taken.size - 1], divisions, tolerance)
+    turns_are_fair(taken[..taken.size - 1], divisions, tolerance, quorum)
   }
 }
 
