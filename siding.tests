@@ -81,6 +81,46 @@ test "sided cuts are in order, though their votes crossed" {
   expect consensus_of(20, [[10, 11], [11, 12]], 2, 2).side_with(1, span(5, 15)).cuts == [11, 12]
 }
 
+test "a vote just outside a dispute gives a cut just inside it" {
+  agreed = consensus_of(20, [[9], [10], [10, 11]], 1, 2)
+  expect agreed.disputes().map(dispute => dispute.stretch) == [span(9, 13)]
+  sided = agreed.side_with(0, span(9, 13))
+  expect sided == ruling(9, 13, [10])
+
+  settled = agreed.settle([sided])
+  expect finals(settled) == [(10, :ruled, [9, 10, 10])] and still_open(settled) == []
+  expect cuts_with(:upheld, settled) == [[9], [10], [10]]
+  expect cuts_with(:overruled, settled) == [[], [], [11]]
+}
+
+test "a judge can side with one division on two disputes that touch" {
+  agreed = consensus_of(20, [[7, 9], [11, 13]], 2, 2)
+  sided = agreed.disputes().map(dispute => agreed.side_with(1, dispute.stretch))
+  expect sided == [ruling(4, 10, [9]), ruling(10, 16, [13])]
+
+  settled = agreed.settle(sided)
+  expect finals(settled) == [(9, :ruled, [9, 11]), (13, :ruled, [13])]
+  expect cuts_with(:upheld, settled) == [[9], [11, 13]]
+  expect cuts_with(:overruled, settled) == [[7], []]
+}
+
+test "a cut that moves into the stretch pushes its neighbor along, from either edge" {
+  (first, tolerance, start, end) = each((9, 2, 9, 13), (12, 3, 8, 12))
+  agreed = consensus_of(20, [[first, first + 1], [10, 11], [10, 11]], tolerance, 2)
+  sided = agreed.side_with(0, span(start, end))
+  expect sided == ruling(start, end, [10, 11])
+  expect cuts_with(:upheld, agreed.settle([sided])) == [[first, first + 1], [10, 11], [10, 11]]
+}
+
+test "a vote gives its cut in the stretch that covers its candidate, and not where it lies" {
+  agreed = consensus_of(20, [[8], [10], [10]], 2, 2)
+  sided = [agreed.side_with(0, span(0, 10)), agreed.side_with(0, span(9, 20))]
+  expect sided == [ruling(0, 10), ruling(9, 20, [10])]
+
+  settled = agreed.settle(sided)
+  expect settled.division().cuts == [10] and cuts_with(:upheld, settled)[0] == [8]
+}
+
 test "siding at the largest positions and tolerance doesn't overflow" {
   top = Int.max_value()
   agreed = consensus_of(top, [[1], [top - 1]], top, 1)
