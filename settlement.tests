@@ -292,3 +292,14 @@ test "a division is upheld wherever it's sided with, whatever the other rulings 
     }
   }
 }
+
+test "a judge can side with anyone on every dispute that's open, and that closes them all" (
+  sizes: [List<PieceSize>; 4],
+  steps: List<Step>,
+) {
+  agreed = consensus(divisions_after(sizes), each(1, 3), 2)
+  rulings = rulings_by(steps.first_items(each(0, steps.size)), agreed.length)
+  division = each(0..4)
+  sided = agreed.settle(rulings).open_disputes.map(open => agreed.side_with(division, open.stretch))
+  expect agreed.settle(rulings + sided).open_disputes == []
+}

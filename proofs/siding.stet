@@ -1,5 +1,28 @@
-// The two rules that siding with a division has to keep, in terms of what a caller reads.
+// The rules that siding with a division has to keep, in terms of what a caller reads.
 part of cuts
+
+pub proof fn siding_on_a_dispute_is_never_refused(
+  found: Consensus,
+  division: Int,
+  dispute: Dispute,
+) {
+  require 0 <= division < found.division_count
+  claim if found.disputes().has(dispute) { found.side_with(division, dispute.stretch) succeeds }
+}
+
+// Nor does `settle` refuse the ruling, along with the earlier ones.
+pub proof fn siding_on_an_open_dispute_is_never_refused(
+  found: Consensus,
+  division: Int,
+  rulings: [Ruling],
+  open: OpenDispute,
+) {
+  require 0 <= division < found.division_count
+  claim if found.settle(rulings) returns settled and settled.open_disputes.has(open) {
+    found.side_with(division, open.stretch) returns sided
+      and are_valid_rulings(rulings + [sided], found.length)
+  }
+}
 
 // The cuts rise, so none is there twice.
 pub proof fn siding_has_one_cut_for_each_covered_vote(
