@@ -1,9 +1,7 @@
 # Notes
 
 ## Open questions about the spec
-1. **What should siding with a division give when one of its votes isn't inside the stretch?** A covered candidate's vote may be up to the tolerance away. With a tolerance of 1, [9], [10, 11] and [10] dispute 9..13, and the first division votes for the candidate at 10 with its 9. The ticket asks for the ruling 9..13 with [9], but that stretch doesn't cover 9, so it can't be settled, and rule 11 forbids it.
-
-   For now the call is refused, and the problem names the vote. Leaving the vote out would break rules 14 and 15, and widening the stretch would rule on positions that the judge didn't ask about. The other choice is to move the cut into the stretch, which keeps those rules, but makes a cut final where the division didn't put one.
+None.
 
 ## Rules that must always hold
 1. No cut is paired twice, out of order, or with one that's beyond the tolerance.
@@ -20,7 +18,8 @@
 12. A settlement accounts for every cut that anyone made exactly once. Each is a vote for at most one final cut, within the tolerance.
 13. Every contested candidate is either covered by a ruling or in exactly one open dispute.
 14. A ruling that sides with a division never overrules that division.
-15. Such a ruling has one cut for each vote that the division gave to a covered candidate, and no other.
+15. Such a ruling has one cut for each vote that the division gave to a covered candidate, within the tolerance of that vote, and no other.
+16. Siding with any division on any of the package's disputes, open ones included, is never refused.
 
 ## Other rules
 ### Comparisons
@@ -45,4 +44,4 @@
 - Confirming a standing cut makes it a ruled one, and pairs its votes afresh. So its votes, and the accounts, may change though no cut moves.
 
 ### Siding with a division
-- If a call has several faults, a bad index is reported first, then a bad stretch, and then the earliest vote that the stretch doesn't cover.
+- If a call has both a bad index and a bad stretch, the index is reported.

@@ -88,9 +88,11 @@ A ruling's stretch may be a dispute's, part of one, or any other. It covers the 
 `settle` fails with a `Problem` if a stretch goes outside the list or covers no position, if a ruling repeats a cut or has one that it doesn't cover, or if two rulings cover the same position, even where they agree. The `Problem` gives the index of the ruling at fault, or of both. So to change a decision, replace its ruling.
 
 ### Siding with one division
-`side_with(division, stretch)` gives the ruling that one division had a stretch right, where `division` is its index, counting from 0. The ruling's cuts are that division's votes for the candidates that the stretch covers, in order, and each where the division made it. So `agreed.side_with(1, Stretch { start: 28, end: 33 })` has Ben's 31, though the candidate is at 30. A cut inside the stretch is left out if its candidate isn't covered. It's an ordinary `Ruling`, which you can read, edit and settle with any others.
+`side_with(division, stretch)` gives the ruling that one division had a stretch right, where `division` is its index, counting from 0. The ruling has a cut for each of that division's votes for the candidates that the stretch covers, in order. If the stretch covers all those votes, each cut is where the division made it. So `agreed.side_with(1, Stretch { start: 28, end: 33 })` has Ben's 31, though the candidate is at 30. A cut inside the stretch is left out if its candidate isn't covered. It's an ordinary `Ruling`, which you can read, edit and settle with any others.
 
-`side_with` fails with a `Problem` if there's no such division, or if the stretch goes outside the list or covers no position. It also fails, with `:vote_not_covered` and the vote's position, if the stretch covers a candidate but not that division's vote for it, since a ruling can't have a cut that it doesn't cover. That can happen within the tolerance of an edge, even of a dispute's stretch. With a tolerance of 1, [9], [10, 11] and [10] dispute 9..13, where the first division votes for 10 with its 9. Widen the stretch to cover the vote, here to 8..13, or write the ruling by hand. If the wider stretch overlaps another ruling, you'll have to change that one too.
+Near an edge, the stretch may cover a candidate but not the division's vote for it. That cut moves just inside, and pushes its neighbors along only as far as it must: each is at the covered position nearest to its vote that leaves a covered position for every cut before it and after it. With a tolerance of 1, [9], [10] and [10, 11] dispute 9..13, and siding with the first there gives [10]. Once that's settled, the 9 is upheld, as a vote for 10.
+
+`side_with` only fails with a `Problem` if there's no such division, or if the stretch goes outside the list or covers no position.
 
 ## Speed
 With a small tolerance, comparing two divisions of a million cuts took 0.2 s. A consensus of a million cuts took 1 to 3 s, whether they came from ten divisions or a thousand. Settling such a consensus took 0.1 to 0.3 s, with no rulings, one for each dispute or one for the whole list.
@@ -134,10 +136,10 @@ A settlement:
 - With no rulings, the division and the disputes are the consensus's own. The order of the rulings changes nothing.
 
 Siding with a division:
-- `side_with` refuses just the calls above, and never loops forever. A dispute's own stretch can be among those refused.
-- Its ruling is for the given stretch, and `settle` only refuses it if it overlaps another.
-- The ruling has one cut for each vote that the division gave to a covered candidate, at that vote's position, and no other. They're in order.
-- Once it's settled, along with any others, each of its cuts is final and ruled, and is upheld in the division's account. Only another ruling can overrule that division.
+- `side_with` refuses just the calls above, and never loops forever. It never refuses to side with a division on a dispute, open ones included.
+- Its ruling is for the given stretch, and `settle` only refuses it if it overlaps another. One on an open dispute overlaps none of the rulings that left it open.
+- The ruling has one cut for each vote that the division gave to a covered candidate, and no other. They're in order, and each is placed as above, within the tolerance of its vote. If all those votes are covered, none moves.
+- Once it's settled, along with any others, each of its cuts is final and ruled. The vote that gave a cut is counted for it, and is upheld in the division's account. Only another ruling can overrule that division.
 
 ### Where the proofs stop
 The proofs don't rule out a panic, since some indexes and sums are only checked at run time, and they don't limit time or memory. They take Stet's own collections and sorts as given. `Fraction(numerator, denominator)` panics if the first is negative or the second isn't positive.

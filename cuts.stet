@@ -23,7 +23,7 @@ part proofs/swap
 
 import ./pairing
 import ./rules {
-  apart, is_best_pairing, is_counted, is_fair_count, is_in_order, is_mirror, is_rising,
+  apart, are_close, is_best_pairing, is_counted, is_fair_count, is_in_order, is_mirror, is_rising,
   share_no_vote,
 }
 import ./turns {
@@ -51,7 +51,6 @@ pub type Problem =
   | no_such_division(Int)
   | stretch_outside(Stretch)
   | stretch_covers_nothing(Stretch)
-  | vote_not_covered(Int)
 
 pub Problem is Shown {
   fn text(self) -> Text {
@@ -77,8 +76,6 @@ pub Problem is Shown {
         "the stretch {stretch.start}..{stretch.end} goes outside the list"
       :stretch_covers_nothing(stretch) =>
         "the stretch {stretch.start}..{stretch.end} covers no position"
-      :vote_not_covered(cut) =>
-        "the stretch covers a candidate, but not the division's vote for it at {cut}"
     }
   }
 }

@@ -11,7 +11,8 @@
 part proofs/pairing
 
 import ./rules {
-  Worth, apart, are_cuts, is_best_pairing, is_better, is_mirror, is_pairing, is_rising, worth,
+  Worth, apart, are_close, are_cuts, is_best_pairing, is_better, is_mirror, is_pairing, is_rising,
+  worth,
 }
 
 // The positions of two cuts that mean the same thing, one from each division.

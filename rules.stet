@@ -15,6 +15,11 @@ pub spec fn are_cuts(positions: [Int]) -> Bool {
 
 pub spec fn apart(x: Int, y: Int) -> Int { max(x - y, y - x) }
 
+// Whether the lists are as long, and each cut is within the tolerance of the other's at its index.
+pub spec fn are_close(a: [Int], b: [Int], tolerance: Int) -> Bool {
+  a.size == b.size and every at, cut in a { apart(cut, b[at]) <= tolerance }
+}
+
 // Each pair has a cut from each list, within the tolerance. Since the pairs rise on both sides, no
 // cut is in two of them.
 pub spec fn is_pairing(pairs: [Pair], a: [Int], b: [Int], tolerance: Int) -> Bool {

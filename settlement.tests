@@ -247,19 +247,34 @@ test "shuffling the rulings and their cuts changes nothing" (
 
 // Siding with a division, on the stretches of generated rulings.
 
-// Returns none where no valid ruling has those cuts.
+fn covered_votes(agreed: Consensus, division: Int, stretch: Stretch) -> List<Int> {
+  votes_by(division, agreed.candidates.filter(one => is_inside(one.position, stretch))).sorted()
+}
+
+// Returns none where no valid ruling has that stretch.
 fn plain_siding(agreed: Consensus, division: Int, stretch: Stretch) -> Ruling? {
-  covered = agreed.candidates.filter(candidate => is_inside(candidate.position, stretch))
-  wanted = Ruling { stretch, cuts: votes_by(division, covered).sorted() }
-  _ = agreed.settle([wanted]) catch _ { return none }
-  wanted
+  _ = agreed.settle([Ruling { stretch, cuts: [] }]) catch _ { return none }
+  covered = List.filled_by(agreed.length, at => at).filter(at => is_inside(at, stretch))
+  votes = covered_votes(agreed, division, stretch)
+  var cuts = List<Int>()
+  for at, vote in votes {
+    roomy = covered.filter(position => {
+      covered.count(other => other < position) >= votes[..at].size
+        and covered.count(other => other > position) >= votes[at + 1..].size
+    })
+
+    cuts.push(roomy.min_by(position => (position - vote).abs()) else panic("no room"))
+  }
+
+  Ruling { stretch, cuts }
 }
 
 test "siding with any of three divisions of 4 items agrees with the plain version" {
   stretch = Stretch { start: each(-1..=5), end: each(-1..=5) }
+  tolerance = each(1, 2)
   for bits in 0..1 << 9 {
     divisions = List.filled_by(3, k => Division(4, cuts_of_bits((bits >> (3 * k)) & 7)))
-    agreed = consensus(divisions, 1, 2)
+    agreed = consensus(divisions, tolerance, 2)
     for division in 0..3 {
       match plain_siding(agreed, division, stretch) {
         some(wanted) => expect agreed.side_with(division, stretch) == wanted
@@ -277,17 +292,14 @@ test "a division is upheld wherever it's sided with, whatever the other rulings 
   rulings = rulings_by(steps, agreed.length)
   for at, replaced in rulings.first_items(5) {
     division = at % 4
-    wanted = plain_siding(agreed, division, replaced.stretch) else {
-      expect agreed.side_with(division, replaced.stretch) fails :vote_not_covered(_)
-      continue
-    }
-
     sided = agreed.side_with(division, replaced.stretch)
-    expect sided == wanted
+    expect sided == plain_siding(agreed, division, replaced.stretch)
 
     settled = agreed.settle(rulings.filter(other => other != replaced) + [sided])
-    for position in sided.cuts {
-      expect bases(settled).has((position, :ruled))
+    for index, position in covered_votes(agreed, division, replaced.stretch) {
+      given = settled.final_cuts.first_where(cut => cut.votes.has(Vote { division, position }))
+      expect given?.position == sided.cuts[index] and given?.basis == :ruled
+      expect (sided.cuts[index] - position).abs() <= agreed.tolerance
       expect settled.accounts[division].has(AccountEntry { position, outcome: :upheld })
     }
   }

@@ -1,22 +1,24 @@
 part of cuts
 
-// Returns the ruling that one division had this stretch right. Its cuts are that division's votes
-// for the candidates that the stretch covers, in order. `division` is an index, counting from 0.
+// Returns the ruling that one division had this stretch right. It has a cut for each of that
+// division's votes for the candidates that the stretch covers, in order. `division` is an index,
+// counting from 0.
 //
-// Near an edge, the stretch may cover a candidate but not the division's vote for it. That's
-// refused, since a ruling can't have that cut, and would overrule the division without it.
+// Near an edge, the stretch may cover a candidate but not the division's vote for it. That cut
+// moves into the stretch, since a ruling can't have it outside, and would overrule the division
+// without it.
 pub fn Consensus.side_with(self, division: Int, stretch: Stretch) -> Ruling fails Problem {
   claim succeeds
     == (0 <= division < @division_count
       and 0 <= stretch.start
-      and stretch.start + 1 < stretch.end <= @length
-      and every cut in @freed_cuts(division, stretch) { stretch.holds(cut) })
+      and stretch.start + 1 < stretch.end <= @length)
   claim terminates
   claim if succeeds {
-    result.stretch == stretch and result.cuts == @freed_cuts(division, stretch)
+    result.stretch == stretch
+      and are_moved_inside(result.cuts, @freed_cuts(division, stretch), stretch)
   }
 
-  claim if succeeds { result.is_valid(@length) }
+  claim if succeeds { is_rising(result.cuts) and result.is_valid(@length) }
 
   Stretch { start, end } = stretch
   if division < 0 or division >= @division_count { fail :no_such_division(division) }
@@ -26,7 +28,36 @@ pub fn Consensus.side_with(self, division: Int, stretch: Stretch) -> Ruling fail
   freed = @votes_within(stretch)
   own = cuts_from(freed, division)
   proof own_are_the_freed_cuts(self, stretch, freed, division, own)
-  if own.first_where(cut => cut <= start or cut >= end) is some(cut) { fail :vote_not_covered(cut) }
+  proof freed_cuts_have_room(self, division, stretch)
+  cuts = move_inside(own, stretch)
+  proof rising_is_sorted(cuts)
+  Ruling { stretch, cuts }
+}
 
-  Ruling { stretch, cuts: own }
+// Moves each vote no farther than it must for all of them to fit in the stretch, in order.
+fn move_inside(votes: [Int], stretch: Stretch) -> List<Int> {
+  proved require is_rising(votes), 0 <= stretch.start, votes.size < stretch.end - stretch.start
+  claim are_moved_inside(result, votes, stretch)
+  claim is_rising(result) and every cut in result { stretch.holds(cut) }
+
+  proof rising_cuts_spread(votes)
+  List.filled_by(votes.size, at => {
+    later = votes.size - 1 - at
+    votes[at].clamp(stretch.start + 1 + at, stretch.end - 1 - later)
+  })
+}
+
+// Whether it's a covered position that leaves one for each earlier cut and each later one.
+spec fn Stretch.leaves_room(self, position: Int, earlier: Int, later: Int) -> Bool {
+  @start + earlier < position < @end - later
+}
+
+// Whether each vote gave one cut, at the nearest position that leaves room for the others.
+spec fn are_moved_inside(cuts: [Int], votes: [Int], stretch: Stretch) -> Bool {
+  cuts.size == votes.size and every at, cut in cuts {
+    later = cuts.size - 1 - at
+    stretch.leaves_room(cut, at, later) and every other: Int {
+      if stretch.leaves_room(other, at, later) { apart(cut, votes[at]) <= apart(other, votes[at]) }
+    }
+  }
 }

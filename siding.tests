@@ -125,6 +125,10 @@ test "siding at the largest positions and tolerance doesn't overflow" {
   top = Int.max_value()
   agreed = consensus_of(top, [[1], [top - 1]], top, 1)
   expect agreed.side_with(1, span(0, top)) == ruling(0, top, [top - 1])
+  expect agreed.side_with(1, span(0, 2)) == ruling(0, 2, [1])
+
+  late = consensus_of(top, [[1, 2], [top - 2, top - 1], [top - 2, top - 1]], top, 2)
+  expect late.side_with(0, span(top - 3, top)) == ruling(top - 3, top, [top - 2, top - 1])
 }
 
 test "the division has to exist, which is checked first" {
@@ -145,24 +149,19 @@ test "the stretch to side on has to cover a position" {
   expect transcript().side_with(0, span(11, 13)) == ruling(11, 13, [12])
 }
 
-test "siding is refused if the stretch covers a candidate, but not the division's vote for it" {
+test "a stretch that covers one position gets every vote for its candidate there" {
   agreed = consensus_of(20, [[9], [10], [11]], 1, 3)
-  expect agreed.side_with(0, span(9, 11)) fails :vote_not_covered(9)
-  expect agreed.side_with(1, span(9, 11)) == ruling(9, 11, [10])
-  expect agreed.side_with(2, span(9, 11)) fails :vote_not_covered(11)
+  expect agreed.side_with(each(0..3), span(9, 11)) == ruling(9, 11, [10])
 }
 
-test "a dispute's own stretch can miss a vote for a unanimous candidate, until it's widened" {
-  agreed = consensus_of(20, [[9], [10, 11], [10]], 1, 2)
-  expect agreed.disputes().map(dispute => dispute.stretch) == [span(9, 13)]
-  expect agreed.side_with(0, span(9, 13)) fails :vote_not_covered(9)
-  expect agreed.side_with(0, span(8, 13)) == ruling(8, 13, [9])
+test "a cut isn't pushed if there's room, and doesn't move if the stretch covers its vote" {
+  agreed = consensus_of(20, [[9, 12], [10, 12], [10, 12]], 1, 2)
+  expect agreed.side_with(0, span(9, 15)) == ruling(9, 15, [10, 12])
+  expect agreed.side_with(0, span(8, 15)) == ruling(8, 15, [9, 12])
 }
 
 test "a refusal to side says why" {
   expect "{Problem.no_such_division(3)}" == "there's no division at index 3"
   expect "{Problem.stretch_outside(span(90, 101))}" == "the stretch 90..101 goes outside the list"
   expect "{Problem.stretch_covers_nothing(span(5, 6))}" == "the stretch 5..6 covers no position"
-  expect "{Problem.vote_not_covered(9)}"
-    == "the stretch covers a candidate, but not the division's vote for it at 9"
 }

@@ -161,14 +161,33 @@ pub proof fn plain_is_symmetric(a: [Int], b: [Int], tolerance: Int, i: Int, j: I
   }
 }
 
-pub proof fn equal_lists_pair_exactly(a: [Int], tolerance: Int, i: Int) {
-  require can_pair(a, a, tolerance), 0 <= i <= a.size
+// That's the only way to pair them all.
+pub proof fn close_lists_pair_in_order(a: [Int], b: [Int], tolerance: Int, i: Int) {
+  require can_pair(a, b, tolerance), are_close(a, b, tolerance), 0 <= i <= a.size
   decreases i
+  claim plain_worth(a, b, tolerance, i, i).matches == i
   claim every k in 0..i {
-    plain_pairs(a, a, tolerance, i, i).has(Pair { first: a[k], second: a[k] })
+    plain_pairs(a, b, tolerance, i, i).has(Pair { first: a[k], second: b[k] })
   }
 
-  if i > 0 { equal_lists_pair_exactly(a, tolerance, i - 1) }
+  if i > 0 {
+    close_lists_pair_in_order(a, b, tolerance, i - 1)
+    matches_are_limited(a, b, tolerance, i - 1, i)
+    matches_are_limited(a, b, tolerance, i, i - 1)
+    prove pairs_last(a, b, tolerance, i, i)
+  }
+}
+
+proof fn matches_are_limited(a: [Int], b: [Int], tolerance: Int, i: Int, j: Int) {
+  require i >= 0, j >= 0
+  decreases i + j
+  claim plain_worth(a, b, tolerance, i, j).matches <= min(i, j)
+
+  if i > 0 and j > 0 {
+    matches_are_limited(a, b, tolerance, i - 1, j)
+    matches_are_limited(a, b, tolerance, i, j - 1)
+    matches_are_limited(a, b, tolerance, i - 1, j - 1)
+  }
 }
 
 // Whether `near` has some of b's cuts in order, and among them all that could have a partner in

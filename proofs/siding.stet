@@ -22,41 +22,64 @@ pub proof fn siding_on_an_open_dispute_is_never_refused(
     found.side_with(division, open.stretch) returns sided
       and are_valid_rulings(rulings + [sided], found.length)
   }
+
+  if found.settle(rulings) returns settled and settled.open_disputes.has(open) {
+    open_disputes_are_clear(found, settled.open_disputes, settled.final_cuts, rulings)
+    prove open.candidates.size > 0
+    prove open.stretch.holds(open.candidates[0].position)
+    prove every ruling in rulings { not cover_the_same_position(ruling.stretch, open.stretch) } by {
+      shared = max(ruling.stretch.start, open.stretch.start) + 1
+      prove not (open.stretch.holds(shared) and ruling.stretch.holds(shared))
+    }
+  }
 }
 
-// The cuts rise, so none is there twice.
+// Each cut is within the tolerance of its own vote, and none moves if all the votes are covered.
 pub proof fn siding_has_one_cut_for_each_covered_vote(
   found: Consensus,
   division: Int,
   stretch: Stretch,
-  cut: Int,
+  votes: [Int],
 ) {
+  require is_rising(votes),
+    every cut: Int {
+      votes.has(cut) == any candidate in found.candidates {
+        stretch.start < candidate.position < stretch.end
+          and turns.has_vote(candidate.votes, division, cut)
+      }
+    }
+
   claim if found.side_with(division, stretch) returns sided {
     is_rising(sided.cuts)
-      and sided.cuts.has(cut) == any candidate in found.candidates {
-        stretch.start < candidate.position < stretch.end
-          and candidate.votes.has(Vote { division, position: cut })
-      }
+      and are_close(sided.cuts, votes, found.tolerance)
+      and if votes.all(vote => stretch.start < vote < stretch.end) { sided.cuts == votes }
+  }
+
+  if found.side_with(division, stretch) returns sided {
+    rising_lists_are_equal(votes, found.freed_cuts(division, stretch))
+    sided_cuts_are_close(found, division, sided)
+    if votes.all(vote => stretch.start < vote < stretch.end) {
+      covered_votes_stay(sided.cuts, votes, stretch)
+    }
   }
 }
 
-// Each cut is final and ruled, with the division's own vote. Only another ruling can overrule it.
+// Each cut is final and ruled, with the vote that gave it. Only another ruling can overrule the
+// division.
 pub proof fn siding_never_overrules_the_division(
   found: Consensus,
   division: Int,
   stretch: Stretch,
   rulings: [Ruling],
 ) {
+  spec votes = found.freed_cuts(division, stretch)
+
   claim if found.side_with(division, stretch) returns sided
       and rulings.has(sided)
       and found.settle(rulings) returns settled {
-    (every position in sided.cuts {
+    (every at, position in votes {
       settled.accounts[division].has(AccountEntry { position, outcome: :upheld })
-        and any cut in settled.final_cuts {
-          cut.position == position
-            and cut.basis is :ruled
-            and cut.votes.has(Vote { division, position })
-        }
+        and has_ruled_vote(settled.final_cuts, sided.cuts[at], division, position)
     })
       and every entry in settled.accounts[division] {
         if entry.outcome is :overruled {
@@ -73,16 +96,12 @@ pub proof fn siding_never_overrules_the_division(
     account = settled.accounts[division]
     whole = Stretch { start: 0, end: found.length }
     prove found.is_account(account, division, settled.final_cuts, rulings)
-    prove every position in sided.cuts {
+    prove every at, position in votes {
       is_upheld(division, position, settled.final_cuts)
         and account.has(AccountEntry { position, outcome: :upheld })
-        and any cut in settled.final_cuts {
-          cut.position == position
-            and cut.basis is :ruled
-            and cut.votes.has(Vote { division, position })
-        }
+        and has_ruled_vote(settled.final_cuts, sided.cuts[at], division, position)
     } by {
-      a_sided_cut_keeps_its_vote(found, division, sided, rulings, settled.final_cuts, position)
+      a_sided_cut_keeps_its_vote(found, division, sided, rulings, settled.final_cuts, at)
       prove found.is_freed(division, position, stretch)
       prove found.freed_cuts(division, whole).has(position)
       prove any entry in account { entry.position == position }
@@ -90,7 +109,101 @@ pub proof fn siding_never_overrules_the_division(
   }
 }
 
+spec fn has_ruled_vote(cuts: [FinalCut], position: Int, division: Int, vote: Int) -> Bool {
+  any cut in cuts {
+    cut.position == position and cut.basis is :ruled and turns.has_vote(cut.votes, division, vote)
+  }
+}
+
 // What those rest on.
+
+// The position of the candidate that a division's cut is a vote for.
+spec fn Consensus.candidate_of(self, division: Int, cut: Int) -> Int {
+  @candidates.first_where(candidate => turns.has_vote(candidate.votes, division, cut))?.position
+    else 0
+}
+
+// Each vote is for a different covered candidate, so they all fit. The first few are for as many
+// candidates, one of which lies at least that far into the stretch, and the same goes for the last.
+proof fn freed_cuts_have_room(found: Consensus, division: Int, stretch: Stretch) {
+  require stretch.start < stretch.end
+
+  spec votes = found.freed_cuts(division, stretch)
+
+  claim votes.size < stretch.end - stretch.start
+  claim every at, vote in votes {
+    stretch.start + at < vote + found.tolerance
+      and vote - found.tolerance < stretch.end - (votes.size - 1 - at)
+  }
+
+  prove every vote in votes {
+    stretch.holds(found.candidate_of(division, vote))
+      and apart(vote, found.candidate_of(division, vote)) <= found.tolerance
+  } by {
+    prove found.is_freed(division, vote, stretch)
+  }
+
+  few_votes_fit(found, division, votes, stretch.start, stretch.end)
+  prove every at, vote in votes { stretch.start + at < vote + found.tolerance } by {
+    few_votes_fit(found, division, votes[..at + 1], stretch.start, vote + found.tolerance + 1)
+  }
+
+  prove every at, vote in votes {
+    vote - found.tolerance < stretch.end - (votes.size - 1 - at)
+  } by {
+    few_votes_fit(found, division, votes[at..], vote - found.tolerance - 1, stretch.end)
+  }
+}
+
+proof fn few_votes_fit(found: Consensus, division: Int, votes: [Int], start: Int, end: Int) {
+  require is_rising(votes), start < end
+  require every vote in votes {
+    is_counted(found.candidates, division, vote)
+      and start < found.candidate_of(division, vote) < end
+  }
+
+  claim votes.size < end - start
+
+  pigeonhole_in_range(votes, vote => found.candidate_of(division, vote), start + 1, end)
+}
+
+proof fn rising_cuts_spread(cuts: [Int]) {
+  require is_rising(cuts)
+  decreases cuts.size
+  claim every j in 0..cuts.size {
+    every i in 0..j { cuts[j] - cuts[i] >= j - i }
+  }
+
+  if cuts.size > 0 { rising_cuts_spread(cuts[..cuts.size - 1]) }
+}
+
+proof fn covered_votes_stay(cuts: [Int], votes: [Int], stretch: Stretch) {
+  require are_moved_inside(cuts, votes, stretch), is_rising(votes)
+  require every vote in votes { stretch.holds(vote) }
+  claim cuts == votes
+
+  rising_cuts_spread(votes)
+  prove every at, vote in votes { cuts[at] == vote } by {
+    prove stretch.holds(votes[0]) and stretch.holds(votes[votes.size - 1])
+    prove stretch.leaves_room(vote, at, votes.size - 1 - at)
+  }
+}
+
+proof fn sided_cuts_are_close(found: Consensus, division: Int, sided: Ruling) {
+  spec votes = found.freed_cuts(division, sided.stretch)
+
+  require sided.stretch.start < sided.stretch.end,
+    are_moved_inside(sided.cuts, votes, sided.stretch)
+
+  claim are_close(votes, sided.cuts, found.tolerance)
+
+  freed_cuts_have_room(found, division, sided.stretch)
+  prove every at, vote in votes { apart(vote, sided.cuts[at]) <= found.tolerance } by {
+    later = votes.size - 1 - at
+    nearest = max(sided.stretch.start + at + 1, min(vote, sided.stretch.end - later - 1))
+    prove sided.stretch.leaves_room(nearest, at, later)
+  }
+}
 
 proof fn a_sided_cut_keeps_its_vote(
   found: Consensus,
@@ -98,19 +211,22 @@ proof fn a_sided_cut_keeps_its_vote(
   sided: Ruling,
   rulings: [Ruling],
   cuts: [FinalCut],
-  position: Int,
+  at: Int,
 ) {
-  require are_valid_rulings(rulings, found.length), found.are_final_cuts(cuts, rulings)
-  require 0 <= division < found.division_count, rulings.has(sided)
-  require sided.cuts == found.freed_cuts(division, sided.stretch), sided.cuts.has(position)
-  claim any cut in cuts {
-    cut.position == position and cut.basis is :ruled and cut.votes.has(Vote { division, position })
-  }
+  spec votes = found.freed_cuts(division, sided.stretch)
 
+  require are_valid_rulings(rulings, found.length), found.are_final_cuts(cuts, rulings)
+  require 0 <= division < found.division_count, rulings.has(sided), is_rising(sided.cuts)
+  require are_moved_inside(sided.cuts, votes, sided.stretch), 0 <= at < votes.size
+
+  claim has_ruled_vote(cuts, sided.cuts[at], division, votes[at])
+
+  position = sided.cuts[at]
   rising_is_sorted(sided.cuts)
-  pairing.equal_lists_pair_exactly(sided.cuts, found.tolerance, sided.cuts.size)
+  sided_cuts_are_close(found, division, sided)
+  pairing.close_lists_pair_in_order(votes, sided.cuts, found.tolerance, votes.size)
   prove found.freed_pairs(division, sided.stretch, sided.cuts)
-    .has(Pair { first: position, second: position })
+    .has(Pair { first: votes[at], second: position })
   prove sided.stretch.holds(position) and has_cut_at(cuts, position)
   prove every twin in rulings {
     if twin.stretch.holds(position) { twin == sided }
