@@ -95,7 +95,7 @@ Near an edge, the stretch may cover a candidate but not the division's vote for 
 `side_with` only fails with a `Problem` if there's no such division, or if the stretch goes outside the list or covers no position.
 
 ## Speed
-With a small tolerance, comparing two divisions of a million cuts took 0.2 s. A consensus of a million cuts took 1 to 3 s, whether they came from ten divisions or a thousand. Settling such a consensus took 0.1 to 0.3 s, with no rulings, one for each dispute or one for the whole list.
+With a small tolerance, comparing two divisions of a million cuts took 0.2 s. A consensus of a million cuts took 1 to 3 s, whether they came from ten divisions or a thousand. Settling such a consensus took 0.1 to 0.3 s, with no rulings, one for each dispute or one for the whole list. Siding only looks at that division's own cuts, so siding with each of 1,000 people in turn, on a stretch of 900,000 cuts, took under 0.01 s in all.
 
 Memory is linear, but time also grows with the number of cuts within one tolerance of each other, and can be quadratic. Two clumps of 50,000 cuts, all within the tolerance, took 7 s to compare, and a consensus of three clumps of 8,000 took 18 s. So a crowd is slow with a wide tolerance: 1,000 people who each marked 1,000 scenes, up to a tolerance of 500 off, took over two minutes.
 
@@ -149,6 +149,7 @@ The proofs don't rule out a panic, since some indexes and sums are only checked 
 - Sharing the same cuts among thousands of divisions doesn't make a consensus much slower.
 - Settling takes seconds at most for 100,000 rulings, or for one ruling of 100,000 cuts over as many divisions.
 - Siding with a division on each of 100,000 disputes, and settling them all, takes seconds at most.
+- So does siding with each of up to 100,000 divisions in turn on the whole list, whether or not they mark the same scenes.
 - The order of the cuts within a ruling changes nothing.
 - Pairing out of order would give no more matches and no less distance.
 - Supporters times the other divisions is the number of pairs of divisions that disagree.

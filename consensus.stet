@@ -12,6 +12,8 @@ pub type Consensus {
   // In order of position, with those that have too little support. Every cut of every division is a
   // vote for exactly one of them.
   pub readonly candidates: List<Candidate>,
+  // The same votes by division, so that siding with one doesn't have to look through them all.
+  ballots: List<List<Ballot>>,
 }
   claim @length >= 0 and @tolerance >= 0
   claim every candidate in @candidates { 0 < candidate.position < @length }
@@ -25,6 +27,7 @@ pub type Consensus {
   claim every j in 0..@candidates.size {
     every i in 0..j { share_no_vote(@candidates[i], @candidates[j]) }
   }
+  claim @ballots.size == @division_count and are_ballots(@ballots, @candidates)
 
 pub Consensus is Equal
 
@@ -72,7 +75,8 @@ pub fn consensus(divisions: [Division], tolerance: Int, min_support: Int) -> Con
     pigeonhole_in_range(candidate.votes, vote => vote.division, 0, divisions.size)
   }
 
-  Consensus { length, division_count: divisions.size, tolerance, min_support, candidates }
+  ballots = ballots_by_division(candidates, divisions.size)
+  Consensus { length, division_count: divisions.size, tolerance, min_support, candidates, ballots }
 }
 
 // Returns the candidates that have enough support.

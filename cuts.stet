@@ -7,7 +7,8 @@
 pub module
 
 part division, comparison, differences, scores, consensus, disputes
-part rulings, settlement, ruled_votes, accounts, siding
+part rulings, settlement, ruled_votes, accounts, siding, ballots
+part proofs/ballots
 part proofs/disputes
 part proofs/fractions
 part proofs/judging

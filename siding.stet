@@ -25,9 +25,7 @@ pub fn Consensus.side_with(self, division: Int, stretch: Stretch) -> Ruling fail
   if min(start, end) < 0 or max(start, end) > @length { fail :stretch_outside(stretch) }
   if end - start < 2 { fail :stretch_covers_nothing(stretch) }
 
-  freed = @votes_within(stretch)
-  own = cuts_from(freed, division)
-  proof own_are_the_freed_cuts(self, stretch, freed, division, own)
+  own = @own_votes_within(division, stretch)
   proof freed_cuts_have_room(self, division, stretch)
   cuts = move_inside(own, stretch)
   proof rising_is_sorted(cuts)

@@ -1,0 +1,24 @@
+// What stays true while the ballots are listed, one candidate at a time.
+part of cuts
+
+spec fn are_from_different_divisions(votes: [Vote], division_count: Int) -> Bool {
+  (every vote in votes { 0 <= vote.division < division_count }) and every j in 0..votes.size {
+    every i in 0..j { votes[i].division < votes[j].division }
+  }
+}
+
+spec fn have_new_ballots(
+  ballots: [List<Ballot>],
+  before: [List<Ballot>],
+  votes: [Vote],
+  candidate: Int,
+) -> Bool {
+  ballots.size == before.size and every division, own in ballots {
+    (own == before[division] or any vote in votes { vote.division == division })
+      and every vote in votes {
+        if vote.division == division {
+          own == before[division] + [Ballot { cut: vote.position, candidate }]
+        }
+      }
+  }
+}
