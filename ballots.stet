@@ -26,9 +26,7 @@ fn add_ballots(edit ballots: [List<Ballot>], candidate: Candidate) {
   proved require are_from_different_divisions(candidate.votes, ballots.size)
   claim have_new_ballots(ballots, old ballots, candidate.votes, candidate.position)
 
-  for done, vote in candidate.votes {
-    invariant have_new_ballots(ballots, old ballots, candidate.votes[..done], candidate.position)
-
+  for vote in candidate.votes {
     ballots[vote.division].push(Ballot { cut: vote.position, candidate: candidate.position })
   }
 }

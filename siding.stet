@@ -28,7 +28,6 @@ pub fn Consensus.side_with(self, division: Int, stretch: Stretch) -> Ruling fail
   own = @own_votes_within(division, stretch)
   proof freed_cuts_have_room(self, division, stretch)
   cuts = move_inside(own, stretch)
-  proof rising_is_sorted(cuts)
   Ruling { stretch, cuts }
 }
 
@@ -38,7 +37,6 @@ fn move_inside(votes: [Int], stretch: Stretch) -> List<Int> {
   claim are_moved_inside(result, votes, stretch)
   claim is_rising(result) and every cut in result { stretch.holds(cut) }
 
-  proof rising_cuts_spread(votes)
   List.filled_by(votes.size, at => {
     later = votes.size - 1 - at
     votes[at].clamp(stretch.start + 1 + at, stretch.end - 1 - later)

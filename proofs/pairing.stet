@@ -172,9 +172,10 @@ pub proof fn close_lists_pair_in_order(a: [Int], b: [Int], tolerance: Int, i: In
 
   if i > 0 {
     close_lists_pair_in_order(a, b, tolerance, i - 1)
+
+    // Leaving out either of the two last cuts would cost a match.
     matches_are_limited(a, b, tolerance, i - 1, i)
     matches_are_limited(a, b, tolerance, i, i - 1)
-    prove pairs_last(a, b, tolerance, i, i)
   }
 }
 

@@ -25,8 +25,6 @@ pub proof fn siding_on_an_open_dispute_is_never_refused(
 
   if found.settle(rulings) returns settled and settled.open_disputes.has(open) {
     open_disputes_are_clear(found, settled.open_disputes, settled.final_cuts, rulings)
-    prove open.candidates.size > 0
-    prove open.stretch.holds(open.candidates[0].position)
     prove every ruling in rulings { not cover_the_same_position(ruling.stretch, open.stretch) } by {
       shared = max(ruling.stretch.start, open.stretch.start) + 1
       prove not (open.stretch.holds(shared) and ruling.stretch.holds(shared))
@@ -102,7 +100,6 @@ pub proof fn siding_never_overrules_the_division(
         and has_ruled_vote(settled.final_cuts, sided.cuts[at], division, position)
     } by {
       a_sided_cut_keeps_its_vote(found, division, sided, rulings, settled.final_cuts, at)
-      prove found.is_freed(division, position, stretch)
       prove found.freed_cuts(division, whole).has(position)
       prove any entry in account { entry.position == position }
     }
@@ -139,8 +136,6 @@ proof fn freed_cuts_have_room(found: Consensus, division: Int, stretch: Stretch)
   prove every vote in votes {
     stretch.holds(found.candidate_of(division, vote))
       and apart(vote, found.candidate_of(division, vote)) <= found.tolerance
-  } by {
-    prove found.is_freed(division, vote, stretch)
   }
 
   few_votes_fit(found, division, votes, stretch.start, stretch.end)
@@ -184,7 +179,6 @@ proof fn covered_votes_stay(cuts: [Int], votes: [Int], stretch: Stretch) {
 
   rising_cuts_spread(votes)
   prove every at, vote in votes { cuts[at] == vote } by {
-    prove stretch.holds(votes[0]) and stretch.holds(votes[votes.size - 1])
     prove stretch.leaves_room(vote, at, votes.size - 1 - at)
   }
 }
@@ -225,8 +219,6 @@ proof fn a_sided_cut_keeps_its_vote(
   rising_is_sorted(sided.cuts)
   sided_cuts_are_close(found, division, sided)
   pairing.close_lists_pair_in_order(votes, sided.cuts, found.tolerance, votes.size)
-  prove found.freed_pairs(division, sided.stretch, sided.cuts)
-    .has(Pair { first: votes[at], second: position })
   prove sided.stretch.holds(position) and has_cut_at(cuts, position)
   prove every twin in rulings {
     if twin.stretch.holds(position) { twin == sided }

@@ -53,6 +53,7 @@ pub proof fn no_other_cut_could_be_accepted(
     all = cuts_of(divisions)
     quorum = quorum_of(divisions.size, min_support)
     spare = spare_cuts(found.accepted(), all)
+    prove quorum >= min_support and are_among(spare, all)
     prove every taken: List<Candidate> {
       if is_permutation(found.candidates, taken)
           and is_whole_count(taken, all, tolerance, quorum)
@@ -127,7 +128,6 @@ pub proof fn a_cut_that_a_majority_made_is_kept(
       }
     } by {
       firm_cut_stays(taken, all, cut, tolerance, quorum)
-      prove not is_left(left_after(taken, all, tolerance), cut)
     }
   }
 }
@@ -285,7 +285,7 @@ proof fn firm_cut_stays(
     left = left_after(earlier, divisions, tolerance)
     firm_cut_stays(earlier, divisions, cut, tolerance, quorum)
     if not has_firm_near(earlier, divisions, cut, tolerance, quorum) {
-      prove is_left(left, cut)
+      // The cut was still firm at this turn, so whatever took the turn was firm too.
       prove is_firm(left, last.position, quorum)
       if apart(last.position, cut) <= tolerance {
         voting.votes_make_standing(last.votes, left, last.position, tolerance)
