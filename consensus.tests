@@ -1,5 +1,6 @@
 import random
-import ./samples { PieceSize, consensus_of, cuts_of_bits, divisions_after }
+import ./samples { PieceSize, all_triples, consensus_of, divisions_after, divisions_of }
+import ./summaries { disputed, groups }
 
 fn three_readers() -> List<Division> fails Problem {
   [Division(60, [10, 20, 40]), Division(60, [11, 30, 40]), Division(60, [12, 21, 40, 50])]
@@ -21,20 +22,10 @@ test "the strongest candidate is taken first, even if two weaker ones would have
   expect consensus([Division(5, [1, 2]), Division(5, [2, 3])], 1, 2).division().cuts == [2]
 }
 
-// Lists each candidate's position with those of its votes.
-fn groups(found: Consensus) -> List<(Int, List<Int>)> {
-  found.candidates.map(one => (one.position, one.votes.map(vote => vote.position)))
-}
-
-// Lists each dispute's start, end and disagreements.
-fn disputed(found: Consensus) -> List<(Int, Int, Int)> {
-  found.disputes().map(one => (one.stretch.start, one.stretch.end, one.disagreements))
-}
-
 test "two strays don't move a cut that a majority made, and the farther one is disputed" {
   found = consensus_of(20, [[10], [10], [10], [11], [12]], 1, 3)
   expect found.division().cuts == [10]
-  expect groups(found) == [(10, [10, 10, 10, 11]), (12, [12])]
+  expect groups(found.candidates) == [(10, [10, 10, 10, 11]), (12, [12])]
   expect disputed(found) == [(8, 14, 8)]
 }
 
@@ -47,7 +38,7 @@ test "two strays don't move a cut that 98 others made" {
 test "a majority with less than the support asked for isn't firm" {
   found = consensus_of(20, [[10], [10], [10], [11], [12]], 1, 4)
   expect found.division().cuts == [11]
-  expect groups(found) == [(11, [10, 10, 10, 11, 12])] and disputed(found) == []
+  expect groups(found.candidates) == [(11, [10, 10, 10, 11, 12])] and disputed(found) == []
 }
 
 test "half of the divisions aren't enough to be firm" {
@@ -57,7 +48,7 @@ test "half of the divisions aren't enough to be firm" {
 test "a firm position can lose a vote to another, and then isn't firm" {
   found = consensus_of(20, [[10], [10, 11], [11]], 1, 2)
   expect found.division().cuts == [10]
-  expect groups(found) == [(10, [10, 10, 11]), (11, [11])]
+  expect groups(found.candidates) == [(10, [10, 10, 11]), (11, [11])]
 }
 
 test "a well-supported cut can lose a vote to a stronger one, twice the tolerance away" {
@@ -198,9 +189,8 @@ test "shuffling up to nine divisions only renumbers their votes" (
 test "any three divisions of 5 items have the same consensus in every order" {
   order = each([1, 0, 2], [1, 2, 0])
   tolerance = each(1, 2)
-  for bits in 0..1 << 12 {
-    divisions = List.filled_by(3, k => Division(5, cuts_of_bits((bits >> (4 * k)) & 15)))
-    check_reordering(divisions, order, tolerance, 2)
+  for marks in all_triples(5) {
+    check_reordering(divisions_of(5, marks), order, tolerance, 2)
   }
 }
 

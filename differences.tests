@@ -1,15 +1,13 @@
-import ./samples { PieceSize, divisions_after }
-
-fn stretch(start: Int, end: Int) -> Stretch { Stretch { start, end } }
+import ./samples { PieceSize, divisions_after, span }
 
 test "unpaired cuts make splits, merges and recuts" {
   found = compare(Division(90, [20, 30, 40, 60, 70]), Division(90, [5, 9, 21, 40, 60, 80]), 1)
   differences = found.differences()
   expect differences.map(difference => difference.kind()) == [:split, :merge, :recut]
   expect differences == [
-    Difference { first: stretch(0, 20), second: stretch(0, 21), missed: [], extra: [5, 9] },
-    Difference { first: stretch(20, 40), second: stretch(21, 40), missed: [30], extra: [] },
-    Difference { first: stretch(60, 90), second: stretch(60, 90), missed: [70], extra: [80] },
+    Difference { first: span(0, 20), second: span(0, 21), missed: [], extra: [5, 9] },
+    Difference { first: span(20, 40), second: span(21, 40), missed: [30], extra: [] },
+    Difference { first: span(60, 90), second: span(60, 90), missed: [70], extra: [80] },
   ]
 
   expect found.counts()

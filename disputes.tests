@@ -1,36 +1,31 @@
 import ./samples { PieceSize, consensus_of, divisions_after, ruling, transcript }
+import ./summaries { disputed, still_open }
 
-// Lists each dispute's start, end and disagreements.
-fn disputed(length: Int, marks: [List<Int>], tolerance: Int) -> List<(Int, Int, Int)>
-    fails Problem {
-  found = consensus(marks.map(cuts => Division(length, cuts)), tolerance, 1)
-  found.disputes()
-    .map(dispute => (dispute.stretch.start, dispute.stretch.end, dispute.disagreements))
+test "near misses aren't disputed" {
+  expect disputed(consensus_of(60, [[9, 30], [10, 30], [11, 31]], 1, 1)) == []
 }
 
-test "near misses aren't disputed" { expect disputed(60, [[9, 30], [10, 30], [11, 31]], 1) == [] }
-
 test "an even split comes before one dissenter, and ties are in the order of the list" {
-  expect disputed(60, [[10, 30, 50], [30, 50], [50], []], 1)
+  expect disputed(consensus_of(60, [[10, 30, 50], [30, 50], [50], []], 1, 1))
     == [(28, 32, 4), (8, 12, 3), (48, 52, 3)]
 }
 
 test "disputes that share an item are joined" {
-  expect disputed(60, [[40], [43], [46]], 1) == [(38, 48, 6)]
-  expect disputed(60, [[40], [44], []], 1) == [(38, 42, 2), (42, 46, 2)]
+  expect disputed(consensus_of(60, [[40], [43], [46]], 1, 1)) == [(38, 48, 6)]
+  expect disputed(consensus_of(60, [[40], [44], []], 1, 1)) == [(38, 42, 2), (42, 46, 2)]
 }
 
 test "one dissenter's run of cuts can come before an even split" {
-  expect disputed(40, [[20], [20], [], [3, 6, 9]], 1) == [(1, 11, 9), (18, 22, 4)]
+  expect disputed(consensus_of(40, [[20], [20], [], [3, 6, 9]], 1, 1)) == [(1, 11, 9), (18, 22, 4)]
 }
 
 test "a dispute stays inside the list" {
   top = Int.max_value()
-  expect disputed(10, [[1, 9], []], 2) == [(0, 4, 1), (6, 10, 1)]
-  expect disputed(top, [[1, top - 1], []], top) == [(0, top, 2)]
+  expect disputed(consensus_of(10, [[1, 9], []], 2, 1)) == [(0, 4, 1), (6, 10, 1)]
+  expect disputed(consensus_of(top, [[1, top - 1], []], top, 1)) == [(0, top, 2)]
 }
 
-fn has_vote(candidate: Candidate, division: Int) -> Bool {
+fn is_supported_by(candidate: Candidate, division: Int) -> Bool {
   candidate.votes.any(vote => vote.division == division)
 }
 
@@ -53,7 +48,7 @@ test "disputes hold every contested cut, don't overlap, and count who disagrees"
       expect candidate.votes.all(vote => stretch.start < vote.position < stretch.end)
       for one in 0..4 {
         for other in 0..one {
-          if has_vote(candidate, one) != has_vote(candidate, other) { count += 1 }
+          if is_supported_by(candidate, one) != is_supported_by(candidate, other) { count += 1 }
         }
       }
     }
@@ -62,51 +57,46 @@ test "disputes hold every contested cut, don't overlap, and count who disagrees"
   }
 }
 
-// Lists each open dispute's start, end, disagreements and standing cuts.
-fn still_open(agreed: Consensus, rulings: [Ruling]) -> List<(Int, Int, Int, List<Int>)>
-    fails Problem {
-  agreed.settle(rulings).open_disputes
-    .map(open => (open.stretch.start, open.stretch.end, open.disagreements, open.standing_cuts))
-}
-
 test "with no rulings, every dispute is open" {
-  expect still_open(transcript(), []) == [(78, 88, 6, []), (18, 22, 2, []), (43, 47, 2, [45])]
+  expect still_open(transcript().settle([]))
+    == [(78, 88, 6, []), (18, 22, 2, []), (43, 47, 2, [45])]
 }
 
 test "a ruling closes the dispute that it covers" {
-  expect still_open(transcript(), [ruling(78, 88, [84]), ruling(43, 47)]) == [(18, 22, 2, [])]
+  expect still_open(transcript().settle([ruling(78, 88, [84]), ruling(43, 47)]))
+    == [(18, 22, 2, [])]
 
   agreed = consensus_of(20, [[10, 11], [11, 12], [11, 12]], 1, 3)
-  expect still_open(agreed, []) == [(8, 14, 4, [11])]
-  expect still_open(agreed, [ruling(8, 14, [12, 11])]) == []
+  expect still_open(agreed.settle([])) == [(8, 14, 4, [11])]
+  expect still_open(agreed.settle([ruling(8, 14, [12, 11])])) == []
 }
 
 test "a ruling on part of a dispute leaves the rest open, and ranked afresh" {
   rulings = [ruling(80, 84)]
-  expect still_open(transcript(), rulings)
+  expect still_open(transcript().settle(rulings))
     == [(18, 22, 2, []), (43, 47, 2, [45]), (78, 81, 2, []), (84, 88, 2, [])]
   expect transcript().settle(rulings).final_cuts == transcript().settle([]).final_cuts
 }
 
 test "a candidate's reach stops short of a ruling, and doesn't go on beyond it" {
   agreed = consensus_of(30, [[10], [], []], 3, 2)
-  expect still_open(agreed, [ruling(10, 12, [11])]) == [(6, 11, 2, [])]
-  expect still_open(agreed, [ruling(8, 10, [9])]) == [(9, 14, 2, [])]
-  expect still_open(agreed, [ruling(8, 10), ruling(10, 12)]) == [(9, 11, 2, [])]
+  expect still_open(agreed.settle([ruling(10, 12, [11])])) == [(6, 11, 2, [])]
+  expect still_open(agreed.settle([ruling(8, 10, [9])])) == [(9, 14, 2, [])]
+  expect still_open(agreed.settle([ruling(8, 10), ruling(10, 12)])) == [(9, 11, 2, [])]
 }
 
 test "a ruling on one position parts the candidates on its two sides" {
-  expect still_open(consensus_of(30, [[10, 12], []], 3, 1), [ruling(10, 12)])
+  expect still_open(consensus_of(30, [[10, 12], []], 3, 1).settle([ruling(10, 12)]))
     == [(6, 11, 1, [10]), (11, 16, 1, [12])]
 }
 
 test "the standing cuts are those strictly inside, unanimous ones too" {
-  expect still_open(consensus_of(30, [[8, 10, 11, 12], [8, 11, 12]], 1, 2), [])
+  expect still_open(consensus_of(30, [[8, 10, 11, 12], [8, 11, 12]], 1, 2).settle([]))
     == [(8, 12, 1, [11])]
 }
 
 test "an open dispute at the largest positions and tolerance doesn't overflow" {
   top = Int.max_value()
-  expect still_open(consensus_of(top, [[1, top - 1], []], top, 1), [ruling(1, top - 1)])
+  expect still_open(consensus_of(top, [[1, top - 1], []], top, 1).settle([ruling(1, top - 1)]))
     == [(0, 2, 1, [1]), (top - 2, top, 1, [top - 1])]
 }

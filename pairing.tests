@@ -24,30 +24,30 @@ test "a tie goes to exact matches, and then to the earlier cut" {
 }
 
 // Larger is better: matches, then less distance, then exact matches.
-type Rank = (Int, Int, Int)
+type Quality = (Int, Int, Int)
 
-fn with_pair(rank: Rank, x: Int, y: Int) -> Rank {
-  (rank.0 + 1, rank.1 - (x - y).abs(), rank.2 + if x == y { 1 } else { 0 })
+fn with_pair(quality: Quality, x: Int, y: Int) -> Quality {
+  (quality.0 + 1, quality.1 - (x - y).abs(), quality.2 + if x == y { 1 } else { 0 })
 }
 
 // Tries every way of pairing the cuts in order.
-fn best_by_search(a: [Int], b: [Int], tolerance: Int) -> Rank {
+fn best_by_search(a: [Int], b: [Int], tolerance: Int) -> Quality {
   x = a.first() else return (0, 0, 0)
   var best = best_by_search(a[1..], b, tolerance)
   for j, y in b {
     if (x - y).abs() > tolerance { continue }
-    rank = with_pair(best_by_search(a[1..], b[j + 1..], tolerance), x, y)
-    if rank > best { best = rank }
+    quality = with_pair(best_by_search(a[1..], b[j + 1..], tolerance), x, y)
+    if quality > best { best = quality }
   }
 
   best
 }
 
 // The textbook method, which has an entry for every two prefixes.
-fn best_by_full_table(a: [Int], b: [Int], tolerance: Int) -> Rank {
-  var row = List<Rank>.filled(b.size + 1, (0, 0, 0))
+fn best_by_full_table(a: [Int], b: [Int], tolerance: Int) -> Quality {
+  var row = List<Quality>.filled(b.size + 1, (0, 0, 0))
   for x in a {
-    var next: List<Rank> = [(0, 0, 0)]
+    var next: List<Quality> = [(0, 0, 0)]
     for j, y in b {
       var best = if row[j + 1] > next[j] { row[j + 1] } else { next[j] }
       if (x - y).abs() <= tolerance and with_pair(row[j], x, y) > best {
@@ -63,16 +63,16 @@ fn best_by_full_table(a: [Int], b: [Int], tolerance: Int) -> Rank {
   row[b.size]
 }
 
-fn check_pairing(a: [Int], b: [Int], tolerance: Int, best: Rank) {
+fn check_pairing(a: [Int], b: [Int], tolerance: Int, best: Quality) {
   pairs = paired(a, b, tolerance)
-  var rank: Rank = (0, 0, 0)
+  var quality: Quality = (0, 0, 0)
   for at, (x, y) in pairs {
     expect (x - y).abs() <= tolerance
     expect at == 0 or (pairs[at - 1].0 < x and pairs[at - 1].1 < y)
-    rank = with_pair(rank, x, y)
+    quality = with_pair(quality, x, y)
   }
 
-  expect rank == best
+  expect quality == best
   expect paired(b, a, tolerance) == pairs.map(((x, y)) => (y, x))
 }
 

@@ -11,6 +11,16 @@ pub fn cuts_of_bits(bits: Int) -> List<Int> {
   positions
 }
 
+// Lists every way in which three people can cut a list of this length.
+pub fn all_triples(length: Int) -> List<List<List<Int>>> {
+  ways = List.filled_by(1 << (length - 1), bits => cuts_of_bits(bits))
+  ways.flat_map(first => ways.flat_map(second => ways.map(third => [first, second, third])))
+}
+
+pub fn divisions_of(length: Int, marks: [List<Int>]) -> List<Division> fails cuts.Problem {
+  marks.map(own => Division(length, own))
+}
+
 // Small pieces make cuts that crowd each other and often tie.
 pub type PieceSize = Int where 1 <= it <= 6
 
@@ -28,16 +38,18 @@ pub fn cuts_after(sizes: [PieceSize]) -> List<Int> {
 pub fn divisions_after(sizes: [List<PieceSize>]) -> List<Division> fails cuts.Problem {
   all = sizes.map(own => cuts_after(own))
   length = (all.filter_map(own => own.last()).max() else 0) + 1
-  all.map(own => Division(length, own))
+  divisions_of(length, all)
 }
 
+pub fn span(start: Int, end: Int) -> Stretch { Stretch { start, end } }
+
 pub fn ruling(start: Int, end: Int, positions: [Int] = []) -> Ruling {
-  Ruling { stretch: Stretch { start, end }, cuts: positions }
+  Ruling { stretch: span(start, end), cuts: positions }
 }
 
 pub fn consensus_of(length: Int, marks: [List<Int>], tolerance: Int, min_support: Int) -> Consensus
     fails cuts.Problem {
-  cuts.consensus(marks.map(own => Division(length, own)), tolerance, min_support)
+  cuts.consensus(divisions_of(length, marks), tolerance, min_support)
 }
 
 // Accepts 12, 30, 45 and 60, and disputes 78..88, 18..22 and 43..47.

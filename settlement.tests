@@ -1,20 +1,29 @@
 import random
-import ./samples { PieceSize, consensus_of, cuts_of_bits, divisions_after, ruling, transcript }
-
-fn bases(settled: Settlement) -> List<(Int, Basis)> {
-  settled.final_cuts.map(cut => (cut.position, cut.basis))
+import ./samples {
+  PieceSize, all_triples, consensus_of, divisions_after, divisions_of, ruling, transcript,
 }
+import ./summaries { finals }
 
 test "with no rulings, the final cuts are the accepted ones" {
   settled = transcript().settle([])
-  expect bases(settled) == [(12, :voted), (30, :voted), (45, :voted), (60, :voted)]
+  expect finals(settled) == [
+    (12, :voted, [12, 12, 13]),
+    (30, :voted, [30, 31, 30]),
+    (45, :voted, [45, 45]),
+    (60, :voted, [60, 60, 60]),
+  ]
   expect settled.division() == transcript().division()
 }
 
 test "rulings replace the candidates that they cover, in either order" {
   rulings = [ruling(78, 88, [84]), ruling(43, 47)]
   settled = transcript().settle(rulings)
-  expect bases(settled) == [(12, :voted), (30, :voted), (60, :voted), (84, :ruled)]
+  expect finals(settled) == [
+    (12, :voted, [12, 12, 13]),
+    (30, :voted, [30, 31, 30]),
+    (60, :voted, [60, 60, 60]),
+    (84, :ruled, [83]),
+  ]
   expect transcript().settle(rulings.reversed()) == settled
 }
 
@@ -28,8 +37,9 @@ test "a ruling doesn't cover the candidates at its edges" {
 
 test "a ruling puts back a cut that the consensus lost" {
   agreed = consensus_of(20, [[10, 11], [11, 12], [11, 12]], 1, 3)
-  expect bases(agreed.settle([])) == [(11, :voted)]
-  expect bases(agreed.settle([ruling(8, 14, [12, 11])])) == [(11, :ruled), (12, :ruled)]
+  expect finals(agreed.settle([])) == [(11, :voted, [11, 11, 11])]
+  expect finals(agreed.settle([ruling(8, 14, [12, 11])]))
+    == [(11, :ruled, [10, 11, 11]), (12, :ruled, [11, 12, 12])]
 }
 
 // A plain version, which goes through the list one position at a time.
@@ -165,8 +175,8 @@ test "a settlement agrees with the plain version" (sizes: [List<PieceSize>; 4], 
 
 test "any rulings on any three divisions of 4 items agree with the plain version" {
   rulings = rulings_by([each(:skip, :cover, :cut), each(Step.all), each(Step.all)], 4)
-  for bits in 0..1 << 9 {
-    divisions = List.filled_by(3, k => Division(4, cuts_of_bits((bits >> (3 * k)) & 7)))
+  for marks in all_triples(4) {
+    divisions = divisions_of(4, marks)
     check_against_plain(divisions, consensus(divisions, 1, 2), rulings)
   }
 }
@@ -272,9 +282,8 @@ fn plain_siding(agreed: Consensus, division: Int, stretch: Stretch) -> Ruling? {
 test "siding with any of three divisions of 4 items agrees with the plain version" {
   stretch = Stretch { start: each(-1..=5), end: each(-1..=5) }
   tolerance = each(1, 2)
-  for bits in 0..1 << 9 {
-    divisions = List.filled_by(3, k => Division(4, cuts_of_bits((bits >> (3 * k)) & 7)))
-    agreed = consensus(divisions, tolerance, 2)
+  for marks in all_triples(4) {
+    agreed = consensus_of(4, marks, tolerance, 2)
     for division in 0..3 {
       match plain_siding(agreed, division, stretch) {
         some(wanted) => expect agreed.side_with(division, stretch) == wanted

@@ -1,11 +1,5 @@
-import ./samples { consensus_of, ruling, transcript }
-
-fn span(start: Int, end: Int) -> Stretch { Stretch { start, end } }
-
-// Lists each final cut's position and basis, with the positions of its votes.
-fn finals(settled: Settlement) -> List<(Int, Basis, List<Int>)> {
-  settled.final_cuts.map(cut => (cut.position, cut.basis, cut.votes.map(vote => vote.position)))
-}
+import ./samples { consensus_of, ruling, span, transcript }
+import ./summaries { finals, still_open }
 
 // Lists each division's cuts that had this outcome.
 fn cuts_with(outcome: Outcome, settled: Settlement) -> List<List<Int>> {
@@ -14,20 +8,21 @@ fn cuts_with(outcome: Outcome, settled: Settlement) -> List<List<Int>> {
   )
 }
 
-fn still_open(settled: Settlement) -> List<Stretch> {
-  settled.open_disputes.map(open => open.stretch)
-}
-
 test "siding with a division makes its rejected cut final, and overrules the others" {
   sided = transcript().side_with(1, span(78, 88))
   expect sided == ruling(78, 88, [83])
 
   settled = transcript().settle([sided])
-  expect settled.final_cuts.map(cut => (cut.position, cut.basis))
-    == [(12, :voted), (30, :voted), (45, :voted), (60, :voted), (83, :ruled)]
+  expect finals(settled) == [
+    (12, :voted, [12, 12, 13]),
+    (30, :voted, [30, 31, 30]),
+    (45, :voted, [45, 45]),
+    (60, :voted, [60, 60, 60]),
+    (83, :ruled, [83]),
+  ]
   expect settled.final_cuts[4].votes == [Vote { division: 1, position: 83 }]
   expect cuts_with(:overruled, settled) == [[80], [], [86]]
-  expect still_open(settled) == [span(18, 22), span(43, 47)]
+  expect still_open(settled) == [(18, 22, 2, []), (43, 47, 2, [45])]
 }
 
 test "siding with a division that didn't vote there strikes out an accepted cut" {
@@ -47,7 +42,7 @@ test "a sided cut is where the division made it, and settles along with other ru
   expect settled.division().cuts == [12, 31, 45, 60, 84]
   expect finals(settled)[1] == (31, :ruled, [30, 31, 30])
   expect cuts_with(:overruled, settled)[1] == [20]
-  expect still_open(settled) == [span(43, 47)]
+  expect still_open(settled) == [(43, 47, 2, [45])]
 }
 
 test "siding with a division on the whole list makes its cuts the final ones" {

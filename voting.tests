@@ -1,32 +1,28 @@
-import ./samples { PieceSize, cuts_after, cuts_of_bits }
-
-// Lists each candidate's position with those of its votes, where a bare majority is firm.
-fn groups(divisions: [List<Int>], tolerance: Int) -> List<(Int, List<Int>)> {
-  candidates(divisions, tolerance, divisions.size / 2 + 1)
-    .map(found => (found.position, found.votes.map(vote => vote.position)))
-}
+import ./samples { PieceSize, all_triples, cuts_after }
+import ./summaries { groups }
 
 test "the position with the most support wins" {
-  expect groups([[9], [10], [11]], 1) == [(10, [9, 10, 11])]
+  expect groups(candidates([[9], [10], [11]], 1, quorum: 2)) == [(10, [9, 10, 11])]
 }
 
 test "cuts that are too far apart don't meet in the middle" {
-  expect groups([[9], [11]], 1) == [(9, [9]), (11, [11])]
+  expect groups(candidates([[9], [11]], 1, quorum: 2)) == [(9, [9]), (11, [11])]
 }
 
 test "a tie goes to the least distance, and then to the earlier position" {
-  expect groups([[9], [10], [10]], 1) == [(10, [9, 10, 10])]
-  expect groups([[10], [9]], 1) == [(9, [10, 9])]
+  expect groups(candidates([[9], [10], [10]], 1, quorum: 2)) == [(10, [9, 10, 10])]
+  expect groups(candidates([[10], [9]], 1, quorum: 2)) == [(9, [10, 9])]
 }
 
 test "a firm position goes before one with more support, but among firm ones the support decides" {
-  expect groups([[10], [10], [10], [11], [12]], 1) == [(10, [10, 10, 10, 11]), (12, [12])]
-  expect groups([[10, 11], [10, 11], [10, 11], [12], [12]], 1)
+  expect groups(candidates([[10], [10], [10], [11], [12]], 1, quorum: 3))
+    == [(10, [10, 10, 10, 11]), (12, [12])]
+  expect groups(candidates([[10, 11], [10, 11], [10, 11], [12], [12]], 1, quorum: 3))
     == [(10, [10, 10, 10]), (11, [11, 11, 11, 12, 12])]
 }
 
 test "a division votes once for a candidate, and its cut is counted once" {
-  expect groups([[9, 11], [10], [10]], 1) == [(10, [9, 10, 10]), (11, [11])]
+  expect groups(candidates([[9, 11], [10], [10]], 1, quorum: 2)) == [(10, [9, 10, 10]), (11, [11])]
 }
 
 // Works out every position's support again for each candidate that it takes.
@@ -60,8 +56,7 @@ fn plain_votes(left: [List<Int>], position: Int, tolerance: Int) -> Candidate {
 test "any three divisions of 5 items agree with the plain version" {
   tolerance = each(0, 1, 2, 4)
   quorum = each(2, 3)
-  for bits in 0..1 << 12 {
-    divisions = List.filled_by(3, k => cuts_of_bits((bits >> (4 * k)) & 15))
+  for divisions in all_triples(5) {
     expect candidates(divisions, tolerance, quorum)
       == plain_candidates(divisions, tolerance, quorum)
   }

@@ -1,5 +1,6 @@
 // Runs large inputs whose answers are known. A table of every two cuts wouldn't fit in memory.
 import cuts { Counts, Division, Fraction }
+import ./answers { check }
 
 // Repeats the same cuts in each block of 100 items.
 fn repeating(offsets: [Int], blocks: Size) -> Division fails cuts.Problem {
@@ -9,10 +10,6 @@ fn repeating(offsets: [Int], blocks: Size) -> Division fails cuts.Problem {
   }
 
   Division(100 * blocks, positions)
-}
-
-fn check(is_right: Bool, what: Str) {
-  if not is_right { panic("wrong answer for {what}") }
 }
 
 fn main() {

@@ -1,9 +1,6 @@
 // Settles large consensuses whose answers are known, and logs how long each took.
 import cuts { Consensus, Division, Ruling, Settlement, Stretch }
-
-fn check(is_right: Bool, what: Str) {
-  if not is_right { panic("wrong answer for {what}") }
-}
+import ./answers { check }
 
 // Each of these takes well under a second, unless some step has become quadratic.
 fn settle_in_time(agreed: Consensus, rulings: [Ruling], what: Str) -> Settlement

@@ -2,6 +2,7 @@
 // should take about as long, however many people share the work of marking them.
 import cuts { Division }
 import random
+import ./answers { check }
 
 const scene_count = 50_000
 
@@ -24,8 +25,8 @@ fn time_to_find_scenes(people: Size, markers: Size, tolerance: Int) -> Duration 
   disputes = found.disputes()
   time = Clock.monotonic() - start
 
-  if agreed.cuts.map(cut => cut - cut % spacing) != scenes { panic("wrong scenes") }
-  if disputes.size != scene_count - 1 { panic("wrong disputes") }
+  check(agreed.cuts.map(cut => cut - cut % spacing) == scenes, "the scenes")
+  check(disputes.size == scene_count - 1, "the disputes")
   time
 }
 

@@ -1,6 +1,7 @@
 // Sides with each marker in turn on one long stretch, as a caller does to show a judge the choices.
 import cuts { Division, Stretch }
 import random
+import ./answers { check }
 
 // This takes well under a second, unless each call goes through the other markers' cuts too.
 fn side_with_each(divisions: [Division], what: Str) {
@@ -9,7 +10,7 @@ fn side_with_each(divisions: [Division], what: Str) {
 
   start = Clock.monotonic()
   for index, division in divisions {
-    if agreed.side_with(index, whole).cuts != division.cuts { panic("wrong answer for {what}") }
+    check(agreed.side_with(index, whole).cuts == division.cuts, what)
     if Clock.monotonic() - start > 3s { panic("{what} took too long, after {index} calls") }
   }
 
