@@ -56,3 +56,25 @@ pub fn consensus_of(length: Int, marks: [List<Int>], tolerance: Int, min_support
 pub fn transcript() -> Consensus fails cuts.Problem {
   consensus_of(100, [[12, 30, 45, 60, 80], [12, 20, 31, 60, 83], [13, 30, 45, 60, 86]], 1, 2)
 }
+
+// What a judge does at one position.
+pub type Step = skip | cover | cut | start_afresh | cut_afresh
+
+// Takes the steps at positions 1, 2 and so on, repeating them to the end of the list. Rulings and
+// their cuts come out last first.
+pub fn rulings_by(steps: [Step], length: Int) -> List<Ruling> {
+  var rulings = List<Ruling>()
+  if steps.is_empty() { return rulings }
+  for position in 1..length {
+    step = steps[(position - 1) % steps.size]
+    if step is :skip { continue }
+    if step is :start_afresh | :cut_afresh or rulings.first()?.stretch.end != position {
+      rulings.insert(0, ruling(position - 1, position))
+    }
+
+    rulings[0].stretch.end += 1
+    if step is :cut | :cut_afresh { rulings[0].cuts.insert(0, position) }
+  }
+
+  rulings
+}

@@ -1,4 +1,7 @@
-import ./samples { consensus_of, ruling, span, transcript }
+import ./plain_settlement { is_inside, votes_by }
+import ./samples {
+  PieceSize, Step, all_triples, consensus_of, divisions_after, ruling, rulings_by, span, transcript,
+}
 import ./summaries { finals, still_open }
 
 // Lists each division's cuts that had this outcome.
@@ -159,4 +162,74 @@ test "a refusal to side says why" {
   expect "{Problem.no_such_division(3)}" == "there's no division at index 3"
   expect "{Problem.stretch_outside(span(90, 101))}" == "the stretch 90..101 goes outside the list"
   expect "{Problem.stretch_covers_nothing(span(5, 6))}" == "the stretch 5..6 covers no position"
+}
+
+// A plain version of siding, and the stretches of generated rulings.
+
+fn covered_votes(agreed: Consensus, division: Int, stretch: Stretch) -> List<Int> {
+  votes_by(division, agreed.candidates.filter(one => is_inside(one.position, stretch))).sorted()
+}
+
+// Returns none where no valid ruling has that stretch.
+fn plain_siding(agreed: Consensus, division: Int, stretch: Stretch) -> Ruling? {
+  _ = agreed.settle([Ruling { stretch, cuts: [] }]) catch _ { return none }
+  covered = List.filled_by(agreed.length, at => at).filter(at => is_inside(at, stretch))
+  votes = covered_votes(agreed, division, stretch)
+  var cuts = List<Int>()
+  for at, vote in votes {
+    roomy = covered.filter(position => {
+      covered.count(other => other < position) >= votes[..at].size
+        and covered.count(other => other > position) >= votes[at + 1..].size
+    })
+
+    cuts.push(roomy.min_by(position => (position - vote).abs()) else panic("no room"))
+  }
+
+  Ruling { stretch, cuts }
+}
+
+test "siding with any of three divisions of 4 items agrees with the plain version" {
+  stretch = Stretch { start: each(-1..=5), end: each(-1..=5) }
+  tolerance = each(1, 2)
+  for marks in all_triples(4) {
+    agreed = consensus_of(4, marks, tolerance, 2)
+    for division in 0..3 {
+      match plain_siding(agreed, division, stretch) {
+        some(wanted) => expect agreed.side_with(division, stretch) == wanted
+        none => expect agreed.side_with(division, stretch) fails _
+      }
+    }
+  }
+}
+
+test "a division is upheld wherever it's sided with, whatever the other rulings are" (
+  sizes: [List<PieceSize>; 4],
+  steps: List<Step>,
+) {
+  agreed = consensus(divisions_after(sizes), each(0, 1, 3, 1000), 2)
+  rulings = rulings_by(steps, agreed.length)
+  for at, replaced in rulings.first_items(5) {
+    division = at % 4
+    sided = agreed.side_with(division, replaced.stretch)
+    expect sided == plain_siding(agreed, division, replaced.stretch)
+
+    settled = agreed.settle(rulings.filter(other => other != replaced) + [sided])
+    for index, position in covered_votes(agreed, division, replaced.stretch) {
+      given = settled.final_cuts.first_where(cut => cut.votes.has(Vote { division, position }))
+      expect given?.position == sided.cuts[index] and given?.basis == :ruled
+      expect (sided.cuts[index] - position).abs() <= agreed.tolerance
+      expect settled.accounts[division].has(AccountEntry { position, outcome: :upheld })
+    }
+  }
+}
+
+test "a judge can side with anyone on every dispute that's open, and that closes them all" (
+  sizes: [List<PieceSize>; 4],
+  steps: List<Step>,
+) {
+  agreed = consensus(divisions_after(sizes), each(1, 3), 2)
+  rulings = rulings_by(steps.first_items(each(0, steps.size)), agreed.length)
+  division = each(0..4)
+  sided = agreed.settle(rulings).open_disputes.map(open => agreed.side_with(division, open.stretch))
+  expect agreed.settle(rulings + sided).open_disputes == []
 }
