@@ -16,6 +16,10 @@ test "an empty list can be compared" {
 expect compare(Division(5, []), Division(6, []), 1) fails :different_lengths(5, 6)
 expect compare(Division(5, []), Division(5, []), -1) fails :negative_tolerance(-1)
 
+test "a negative tolerance is reported before different lengths" {
+  expect compare(Division(5, []), Division(6, []), -1) fails :negative_tolerance(-1)
+}
+
 test "the largest positions and tolerance don't overflow" {
   top = Int.max_value()
   found = compare(Division(top, [1, 2, 3]), Division(top, [top - 3, top - 2, top - 1]), top)

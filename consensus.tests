@@ -41,6 +41,15 @@ test "a majority with less than the support asked for isn't firm" {
   expect groups(found.candidates) == [(11, [10, 10, 10, 11, 12])] and disputed(found) == []
 }
 
+test "a position is firm at a support above a bare majority, if that many made it" {
+  marks = List<List<Int>>.filled(5, [10]) + [[11], [12]]
+  firm = consensus_of(20, marks, 1, 5)
+  expect firm.division().cuts == [10] and disputed(firm) == [(8, 14, 12)]
+
+  moved = consensus_of(20, marks, 1, 6)
+  expect moved.division().cuts == [11] and disputed(moved) == []
+}
+
 test "half of the divisions aren't enough to be firm" {
   expect consensus_of(20, [[10], [10], [11], [12]], 1, 2).division().cuts == [11]
 }
@@ -72,11 +81,24 @@ test "a division's votes needn't be in the order of the candidates" {
   expect found.candidates.map(candidate => candidate.votes[1].position) == [12, 11]
 }
 
+test "one division is its own consensus, however close its cuts are" {
+  found = consensus_of(10, [[3, 4]], 5, 1)
+  expect found.division().cuts == [3, 4] and disputed(found) == []
+}
+
 expect consensus([], 1, 1) fails :no_divisions
 expect consensus(three_readers(), -1, 2) fails :negative_tolerance(-1)
 expect consensus(three_readers(), 1, 0) fails :support_out_of_range(0)
 expect consensus(three_readers(), 1, 4) fails :support_out_of_range(4)
 expect consensus(three_readers() + [Division(61, [])], 1, 2) fails :different_lengths(60, 61)
+
+test "of several faults, having no divisions is reported, then the tolerance, support and lengths" {
+  uneven = [Division(5, []), Division(6, []), Division(7, [])]
+  expect consensus([], -1, 0) fails :no_divisions
+  expect consensus(uneven, -1, 4) fails :negative_tolerance(-1)
+  expect consensus(uneven, 1, 4) fails :support_out_of_range(4)
+  expect consensus(uneven, 1, 2) fails :different_lengths(5, 6)
+}
 
 test "the largest positions and tolerance don't overflow" {
   top = Int.max_value()

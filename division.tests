@@ -12,6 +12,12 @@ test "a cut has to lie between two items" {
 expect Division(10, [4, 7, 4]) fails :repeated_cut(4)
 expect Division(-1, []) fails :negative_length(-1)
 
+test "of several faults, the length is reported, then a cut that's outside, and then a repeated one" {
+  expect Division(-1, [3]) fails :negative_length(-1)
+  expect Division(10, [7, 7, 12, 0]) fails :cut_outside(12)
+  expect Division(10, [7, 7, 4, 4]) fails :repeated_cut(4)
+}
+
 test "the pieces cover the list" {
   expect Division(10, [3]).pieces() == [Stretch { start: 0, end: 3 }, Stretch { start: 3, end: 10 }]
   expect Division(1, []).pieces() == [Stretch { start: 0, end: 1 }]

@@ -48,6 +48,18 @@ test "the first ruling with a fault of its own is named, before any overlap" {
   ]) fails :ruling_covers_nothing(2)
 }
 
+test "of a ruling's faults, the stretch is reported, then a cut that's outside, then a repeated one" {
+  agreed = transcript()
+  expect agreed.settle([ruling(10, 11, [50])]) fails :ruling_covers_nothing(0)
+  expect agreed.settle([ruling(10, 20, [15, 15, 25, 5])]) fails :ruled_cut_not_covered(0, 25)
+  expect agreed.settle([ruling(10, 20, [17, 17, 12, 12])]) fails :ruled_cut_repeated(0, 12)
+}
+
+test "of several overlaps, the earliest in the list of items is reported" {
+  rulings = [ruling(50, 60), ruling(55, 65), ruling(15, 25), ruling(10, 20)]
+  expect transcript().settle(rulings) fails :overlapping_rulings(2, 3)
+}
+
 test "a refusal says which ruling is at fault, and why" {
   expect "{Problem.ruling_outside(2)}" == "the ruling at index 2 goes outside the list"
   expect "{Problem.ruling_covers_nothing(0)}" == "the ruling at index 0 covers no position"

@@ -4,7 +4,7 @@ import ./samples {
   PieceSize, Step, all_triples, consensus_of, divisions_after, divisions_of, ruling, rulings_by,
   transcript,
 }
-import ./summaries { finals }
+import ./summaries { cuts_with, finals, still_open }
 
 test "with no rulings, the final cuts are the accepted ones" {
   settled = transcript().settle([])
@@ -42,6 +42,16 @@ test "a ruling puts back a cut that the consensus lost" {
   expect finals(agreed.settle([])) == [(11, :voted, [11, 11, 11])]
   expect finals(agreed.settle([ruling(8, 14, [12, 11])]))
     == [(11, :ruled, [10, 11, 11]), (12, :ruled, [11, 12, 12])]
+}
+
+test "striking out a stray leaves a firm cut its votes, and its dispute open" {
+  agreed = consensus_of(20, [[10], [10], [10], [11], [12]], 1, 1)
+  expect agreed.division().cuts == [10, 12]
+
+  settled = agreed.settle([ruling(11, 14)])
+  expect finals(settled) == [(10, :voted, [10, 10, 10, 11])]
+  expect cuts_with(:overruled, settled) == [[], [], [], [], [12]]
+  expect still_open(settled) == [(8, 12, 4, [10])]
 }
 
 // Generated rulings, against the plain version in plain_settlement.tests.

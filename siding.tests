@@ -2,14 +2,7 @@ import ./plain_settlement { is_inside, votes_by }
 import ./samples {
   PieceSize, Step, all_triples, consensus_of, divisions_after, ruling, rulings_by, span, transcript,
 }
-import ./summaries { finals, still_open }
-
-// Lists each division's cuts that had this outcome.
-fn cuts_with(outcome: Outcome, settled: Settlement) -> List<List<Int>> {
-  settled.accounts.map(
-    own => own.filter(entry => entry.outcome == outcome).map(entry => entry.position)
-  )
-}
+import ./summaries { cuts_with, finals, still_open }
 
 test "siding with a division makes its rejected cut final, and overrules the others" {
   sided = transcript().side_with(1, span(78, 88))
@@ -79,6 +72,33 @@ test "sided cuts are in order, though their votes crossed" {
   expect consensus_of(20, [[10, 11], [11, 12]], 2, 2).side_with(1, span(5, 15)).cuts == [11, 12]
 }
 
+test "votes that crossed stay so if each is sided with alone, and are put in order if both are" {
+  agreed = consensus_of(20, [[10, 11], [11, 12]], 2, 2)
+  sided = [agreed.side_with(1, span(9, 11)), agreed.side_with(1, span(10, 12))]
+  expect sided == [ruling(9, 11, [10]), ruling(10, 12, [11])]
+
+  apart = agreed.settle(sided)
+  expect finals(apart) == [(10, :ruled, [10, 12]), (11, :ruled, [11, 11])]
+  expect cuts_with(:upheld, apart) == [[10, 11], [11, 12]]
+
+  both = agreed.side_with(1, span(9, 12))
+  expect both == ruling(9, 12, [10, 11])
+
+  together = agreed.settle([both])
+  expect finals(together) == [(10, :ruled, [10, 11]), (11, :ruled, [11, 12])]
+  expect cuts_with(:upheld, together) == [[10, 11], [11, 12]]
+}
+
+test "siding with a stray overrules a firm cut" {
+  agreed = consensus_of(20, [[10], [10], [10], [11], [12]], 1, 3)
+  sided = agreed.side_with(4, span(8, 14))
+  expect sided == ruling(8, 14, [12])
+
+  settled = agreed.settle([sided])
+  expect finals(settled) == [(12, :ruled, [11, 12])] and still_open(settled) == []
+  expect cuts_with(:overruled, settled) == [[10], [10], [10], [], []]
+}
+
 test "a vote just outside a dispute gives a cut just inside it" {
   agreed = consensus_of(20, [[9], [10], [10, 11]], 1, 2)
   expect agreed.disputes().map(dispute => dispute.stretch) == [span(9, 13)]
@@ -145,6 +165,12 @@ test "the stretch to side on has to cover a position" {
   stretch = each(span(5, 6), span(9, 4), span(5, 5))
   expect transcript().side_with(0, stretch) fails :stretch_covers_nothing(stretch)
   expect transcript().side_with(0, span(11, 13)) == ruling(11, 13, [12])
+}
+
+test "a list of one item has no candidate, empty accounts and nothing to side on" {
+  agreed = consensus_of(1, [[], []], 0, 2)
+  expect agreed.candidates == [] and agreed.settle([]).accounts == [[], []]
+  expect agreed.side_with(0, span(0, 1)) fails :stretch_covers_nothing(span(0, 1))
 }
 
 test "a stretch that covers one position gets every vote for its candidate there" {

@@ -1,5 +1,5 @@
 // Sums up the package's answers as tuples, which keeps the tests' expectations short.
-import ./cuts { Basis, Candidate, Consensus, Settlement }
+import ./cuts { Basis, Candidate, Consensus, Outcome, Settlement }
 
 // Lists each candidate's position with those of its votes.
 pub fn groups(candidates: [Candidate]) -> List<(Int, List<Int>)> {
@@ -20,5 +20,12 @@ pub fn finals(settled: Settlement) -> List<(Int, Basis, List<Int>)> {
 pub fn still_open(settled: Settlement) -> List<(Int, Int, Int, List<Int>)> {
   settled.open_disputes.map(
     open => (open.stretch.start, open.stretch.end, open.disagreements, open.standing_cuts)
+  )
+}
+
+// Lists each division's cuts that had this outcome.
+pub fn cuts_with(outcome: Outcome, settled: Settlement) -> List<List<Int>> {
+  settled.accounts.map(
+    own => own.filter(entry => entry.outcome == outcome).map(entry => entry.position)
   )
 }
