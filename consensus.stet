@@ -110,8 +110,5 @@ spec fn are_sound_votes(
     0 <= vote.division < division_count
       and 0 < vote.position < length
       and apart(vote.position, position) <= tolerance
-  })
-    and every j in 0..votes.size {
-      every i in 0..j { votes[i].division < votes[j].division }
-    }
+  }) and are_in_division_order(votes)
 }

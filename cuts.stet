@@ -6,7 +6,7 @@
 
 pub module
 
-part division, comparison, differences, scores, consensus, disputes
+part stretch, division, comparison, differences, scores, consensus, disputes
 part rulings, settlement, ruled_votes, accounts, siding, ballots
 part proofs/ballots
 part proofs/disputes
@@ -24,8 +24,8 @@ part proofs/swap
 
 import ./pairing
 import ./rules {
-  apart, are_close, is_best_pairing, is_counted, is_fair_count, is_in_order, is_mirror, is_rising,
-  share_no_vote,
+  apart, are_close, are_in_division_order, is_best_pairing, is_counted, is_fair_count, is_in_order,
+  is_mirror, is_rising, share_no_vote,
 }
 import ./turns {
   after_turn, is_ahead, is_firm, is_left, is_strongest_first, is_whole_count, left_after, makers,

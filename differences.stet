@@ -135,8 +135,7 @@ spec fn has_between(cuts: [Int], start: Int, end: Int) -> Bool {
 }
 
 spec fn Difference.is_inside_its_stretches(self) -> Bool {
-  (every cut in @missed { @first.start < cut < @first.end })
-    and every cut in @extra { @second.start < cut < @second.end }
+  (every cut in @missed { @first.holds(cut) }) and every cut in @extra { @second.holds(cut) }
 }
 
 // Whether the first `count` cuts are before the position, and the others after it.

@@ -24,23 +24,7 @@ pub data OpenDispute {
 // Returns the disputed stretches, with the most disputed first, and ties in the order of the list.
 // They don't overlap, and are the same for every `min_support` up to a bare majority.
 pub fn Consensus.disputes(self) -> List<Dispute> {
-  claim every j in 0..result.size {
-    every i in 0..j {
-      is_listed_before(result[i], result[j]) and are_apart(result[i], result[j])
-    }
-  }
-
-  claim every dispute in result { 0 <= dispute.stretch.start < dispute.stretch.end <= @length }
-
-  // There's no dispute where everyone agrees, and each has the edges and the weight that it should.
-  claim every dispute in result {
-    dispute.disagreements > 0 and @is_dispute(dispute, @candidates, [])
-  }
-
-  // Each contested cut lies inside a dispute.
-  claim every candidate in @candidates {
-    if @is_contested(candidate) { is_inside_one(result, candidate.position) }
-  }
+  claim @are_disputes(result, [])
 
   @disputes_outside(SortedRulings { items: [] })
 }
@@ -115,6 +99,11 @@ spec fn Consensus.is_contested(self, candidate: Candidate) -> Bool {
   0 < candidate.votes.size < @division_count
 }
 
+// Its supporters times the other divisions.
+spec fn Consensus.weight(self, candidate: Candidate) -> Int {
+  candidate.votes.size * (@division_count - candidate.votes.size)
+}
+
 // Whether a cut at this position would be within the tolerance of the candidate, with no covered
 // position from one to the other.
 spec fn Consensus.reaches(self, candidate: Candidate, position: Int, rulings: [Ruling]) -> Bool {
@@ -138,18 +127,17 @@ spec fn Consensus.is_dispute(
   among: [Candidate],
   rulings: [Ruling],
 ) -> Bool {
-  Stretch { start, end } = dispute.stretch
-  (every position in start..=end {
-    @is_in_doubt(position, among, rulings) == (start < position < end)
+  stretch = dispute.stretch
+  (every position in stretch.start..=stretch.end {
+    @is_in_doubt(position, among, rulings) == stretch.holds(position)
   })
     and dispute.candidates
-      == among.filter(candidate => @is_contested(candidate) and start < candidate.position < end)
-    and dispute.disagreements == dispute.candidates.sum(
-      candidate => candidate.votes.size * (@division_count - candidate.votes.size)
-    )
+      == among.filter(candidate => @is_contested(candidate) and stretch.holds(candidate.position))
+    and dispute.disagreements == dispute.candidates.sum(candidate => @weight(candidate))
 }
 
-// Whether these are all the disputes that the rulings leave, in their order.
+// Whether these are all the disputes that the rulings leave, in their order. None overlaps another
+// or lies where everyone agrees, and each contested candidate that isn't covered is inside one.
 spec fn Consensus.are_disputes(self, disputes: [Dispute], rulings: [Ruling]) -> Bool {
   (every j in 0..disputes.size {
     every i in 0..j {
@@ -198,5 +186,5 @@ spec fn are_apart(one: Dispute, other: Dispute) -> Bool {
 }
 
 spec fn is_inside_one(disputes: [Dispute], cut: Int) -> Bool {
-  any dispute in disputes { dispute.stretch.start < cut < dispute.stretch.end }
+  any dispute in disputes { dispute.stretch.holds(cut) }
 }

@@ -8,9 +8,6 @@ pub type Division { pub readonly length: Int, pub readonly cuts: List<Int> }
 
 pub Division is Equal
 
-// The items from `start` up to, but not including, `end`.
-pub data Stretch { start: Int, end: Int }
-
 // Makes a division from cuts in any order.
 //
 // A cut at either end of the list is refused. Everyone would agree on it, which would inflate the

@@ -127,9 +127,7 @@ spec fn Consensus.has_paired_votes(
   cuts: [Int],
   count: Int,
 ) -> Bool {
-  (every j in 0..cut.votes.size {
-    every i in 0..j { cut.votes[i].division < cut.votes[j].division }
-  })
+  are_in_division_order(cut.votes)
     and (every vote in cut.votes {
       0 <= vote.division < count and any pair in @freed_pairs(vote.division, stretch, cuts) {
         pair.first == vote.position and pair.second == cut.position

@@ -65,19 +65,22 @@ pub spec fn is_mirror(pairs: [Pair], others: [Pair]) -> Bool {
   }
 }
 
+// So no division has two of the votes.
+pub spec fn are_in_division_order(votes: [Vote]) -> Bool {
+  every j in 0..votes.size {
+    every i in 0..j { votes[i].division < votes[j].division }
+  }
+}
+
 pub spec fn is_cut_of(vote: Vote, divisions: [List<Int>]) -> Bool {
   0 <= vote.division < divisions.size and divisions[vote.division].has(vote.position)
 }
 
 // The votes are real cuts within the tolerance, and each is from a different division.
 pub spec fn has_fair_votes(candidate: Candidate, divisions: [List<Int>], tolerance: Int) -> Bool {
-  votes = candidate.votes
-  (every vote in votes {
+  are_in_division_order(candidate.votes) and every vote in candidate.votes {
     is_cut_of(vote, divisions) and apart(vote.position, candidate.position) <= tolerance
-  })
-    and every j in 0..votes.size {
-      every i in 0..j { votes[i].division < votes[j].division }
-    }
+  }
 }
 
 pub spec fn is_someones_cut(candidate: Candidate) -> Bool {

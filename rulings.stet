@@ -92,8 +92,6 @@ fn SortedRulings.count_before(self, position: Int) -> Int {
   @items.partition_point(ruling => ruling.stretch.end <= position)
 }
 
-spec fn Stretch.holds(self, position: Int) -> Bool { @start < position < @end }
-
 spec fn is_covered(position: Int, rulings: [Ruling]) -> Bool {
   any ruling in rulings { ruling.stretch.holds(position) }
 }
@@ -113,10 +111,6 @@ spec fn Ruling.is_well_formed(self) -> Bool {
 
 spec fn Ruling.is_valid(self, length: Int) -> Bool {
   @is_well_formed() and @stretch.end <= length and is_rising(@cuts.sorted())
-}
-
-spec fn cover_the_same_position(one: Stretch, other: Stretch) -> Bool {
-  max(one.start, other.start) + 1 < min(one.end, other.end)
 }
 
 spec fn are_valid_rulings(rulings: [Ruling], length: Int) -> Bool {

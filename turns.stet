@@ -1,6 +1,6 @@
 // What a consensus has to be: candidates take turns, and the strongest goes first. These are terms
 // for claims, like those in rules.stet. `left` has the cuts of each division that are still unused.
-import ./rules { apart }
+import ./rules { apart, are_in_division_order }
 import ./voting { Candidate, Vote }
 
 // The cut with which a division votes for a position. It's the nearest one within the tolerance, or
@@ -93,9 +93,7 @@ pub spec fn are_all_votes(votes: [Vote], left: [List<Int>], position: Int, toler
     0 <= vote.division < left.size
       and vote_from(left[vote.division], position, tolerance) == vote.position
   })
-    and (every j in 0..votes.size {
-      every i in 0..j { votes[i].division < votes[j].division }
-    })
+    and are_in_division_order(votes)
     and every division, cuts in left {
       if vote_from(cuts, position, tolerance) is some(cut) { has_vote(votes, division, cut) }
     }

@@ -12,7 +12,8 @@ part proofs/voting
 import sorted { SortedMap }
 import ./nearby { CutIndex }
 import ./rules {
-  apart, has_fair_votes, is_counted, is_fair_count, is_rising, is_someones_cut, share_no_vote,
+  apart, are_in_division_order, has_fair_votes, is_counted, is_fair_count, is_rising,
+  is_someones_cut, share_no_vote,
 }
 import ./turns {
   Standing, after_turn, are_all_votes, has_vote, is_ahead, is_firm, is_left, is_nearer,

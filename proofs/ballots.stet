@@ -2,9 +2,7 @@
 part of cuts
 
 spec fn are_from_different_divisions(votes: [Vote], division_count: Int) -> Bool {
-  (every vote in votes { 0 <= vote.division < division_count }) and every j in 0..votes.size {
-    every i in 0..j { votes[i].division < votes[j].division }
-  }
+  (every vote in votes { 0 <= vote.division < division_count }) and are_in_division_order(votes)
 }
 
 spec fn have_new_ballots(

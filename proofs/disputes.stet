@@ -34,15 +34,13 @@ spec fn differ_inside(divisions: [Division], stretch: Stretch) -> Bool {
 
 // What stays true while the disputes are gathered, one candidate at a time.
 
-spec fn Consensus.weight(self, candidate: Candidate) -> Int {
-  candidate.votes.size * (@division_count - candidate.votes.size)
-}
-
 // Whether the candidate at this index is contested, and reaches just the positions in the stretch.
 spec fn Consensus.has_reach(self, at: Int, reach: Stretch, rulings: [Ruling]) -> Bool {
   0 <= at < @candidates.size
     and @is_contested(@candidates[at])
-    and 0 <= reach.start < @candidates[at].position < reach.end <= @length
+    and reach.holds(@candidates[at].position)
+    and 0 <= reach.start
+    and reach.end <= @length
     and every position: Int {
       @reaches(@candidates[at], position, rulings) == reach.holds(position)
     }
@@ -136,7 +134,7 @@ proof fn far_cut_starts_another(
 
   filter_none(
     found.candidates[..at],
-    candidate => found.is_contested(candidate) and reach.start < candidate.position < reach.end,
+    candidate => found.is_contested(candidate) and reach.holds(candidate.position),
   )
 }
 
@@ -188,12 +186,12 @@ proof fn close_cut_joins_the_last(
 
   prove found.candidates[..at + 1] == found.candidates[..at] + [found.candidates[at]]
 
-  start = last.stretch.start
+  joined = Stretch { start: last.stretch.start, end: reach.end }
   none_lie_past(found, at, last.stretch.end, reach, rulings)
   filter_same(
     found.candidates[..at],
-    candidate => found.is_contested(candidate) and start < candidate.position < last.stretch.end,
-    candidate => found.is_contested(candidate) and start < candidate.position < reach.end,
+    candidate => found.is_contested(candidate) and last.stretch.holds(candidate.position),
+    candidate => found.is_contested(candidate) and joined.holds(candidate.position),
   )
   prove found.is_dispute(after[before.size - 1], found.candidates[..at + 1], rulings)
 }

@@ -44,19 +44,6 @@ spec fn is_same_dispute(one: Dispute, other: Dispute) -> Bool {
     and have_same_support(one.candidates, other.candidates)
 }
 
-// What `disputes` claims of its result.
-spec fn Consensus.has_disputes(self, disputes: [Dispute]) -> Bool {
-  (every j in 0..disputes.size {
-    every i in 0..j { is_listed_before(disputes[i], disputes[j]) }
-  })
-    and (every dispute in disputes {
-      dispute.disagreements > 0 and @is_dispute(dispute, @candidates, [])
-    })
-    and every candidate in @candidates {
-      if @is_contested(candidate) { is_inside_one(disputes, candidate.position) }
-    }
-}
-
 spec fn has_all_of(ours: [Dispute], theirs: [Dispute]) -> Bool {
   every dispute in theirs {
     any twin in ours { is_same_dispute(dispute, twin) }
@@ -64,7 +51,7 @@ spec fn has_all_of(ours: [Dispute], theirs: [Dispute]) -> Bool {
 }
 
 proof fn disputes_are_alike(one: Consensus, other: Consensus, ours: [Dispute], theirs: [Dispute]) {
-  require are_alike(one, other), one.has_disputes(ours), other.has_disputes(theirs)
+  require are_alike(one, other), one.are_disputes(ours, []), other.are_disputes(theirs, [])
   claim are_same_disputes(ours, theirs)
 
   prove every dispute in ours {
@@ -85,7 +72,7 @@ proof fn disputes_are_alike(one: Consensus, other: Consensus, ours: [Dispute], t
 // The other consensus has a dispute around this one's first candidate. Both run on as long as the
 // positions are in doubt, so they have the same edges.
 proof fn twin_is_found(one: Consensus, other: Consensus, dispute: Dispute, theirs: [Dispute]) {
-  require are_alike(one, other), other.has_disputes(theirs)
+  require are_alike(one, other), other.are_disputes(theirs, [])
   require dispute.disagreements > 0, one.is_dispute(dispute, one.candidates, [])
   claim any twin in theirs { is_same_dispute(dispute, twin) }
 
@@ -99,7 +86,7 @@ proof fn twin_is_found(one: Consensus, other: Consensus, dispute: Dispute, their
       == other.is_in_doubt(position, other.candidates, [])
   }
 
-  if theirs.first_where(twin => twin.stretch.start < cut < twin.stretch.end) is some(twin) {
+  if theirs.first_where(twin => twin.stretch.holds(cut)) is some(twin) {
     prove not one.is_in_doubt(dispute.stretch.start, one.candidates, [])
       and not one.is_in_doubt(dispute.stretch.end, one.candidates, [])
     prove not other.is_in_doubt(twin.stretch.start, other.candidates, [])
@@ -120,12 +107,10 @@ proof fn same_are_contested(
   require one.division_count == other.division_count, have_same_support(ours, theirs)
   decreases ours.size
 
-  spec our_part = ours.filter(
-    candidate => one.is_contested(candidate) and stretch.start < candidate.position < stretch.end
-  )
-  spec their_part = theirs.filter(
-    candidate => other.is_contested(candidate) and stretch.start < candidate.position < stretch.end
-  )
+  spec our_part =
+    ours.filter(candidate => one.is_contested(candidate) and stretch.holds(candidate.position))
+  spec their_part =
+    theirs.filter(candidate => other.is_contested(candidate) and stretch.holds(candidate.position))
 
   claim have_same_support(our_part, their_part)
   claim our_part.sum(candidate => one.weight(candidate))

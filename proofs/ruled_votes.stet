@@ -21,11 +21,7 @@ spec fn Consensus.are_freed_votes(self, votes: [Vote], stretch: Stretch) -> Bool
 }
 
 proof fn votes_are_distinct(candidates: [Candidate]) {
-  require every candidate in candidates {
-    every j in 0..candidate.votes.size {
-      every i in 0..j { candidate.votes[i].division < candidate.votes[j].division }
-    }
-  }
+  require every candidate in candidates { are_in_division_order(candidate.votes) }
 
   require every j in 0..candidates.size {
     every i in 0..j { share_no_vote(candidates[i], candidates[j]) }

@@ -7,7 +7,7 @@ pub proof fn a_ruling_has_the_last_word(
   ruling: Ruling,
   position: Int,
 ) {
-  require rulings.has(ruling), ruling.stretch.start < position < ruling.stretch.end
+  require rulings.has(ruling), ruling.stretch.holds(position)
   claim if found.settle(rulings) returns settled {
     settled.division().cuts.has(position) == ruling.cuts.has(position)
   }
@@ -26,7 +26,7 @@ pub proof fn a_ruling_changes_nothing_elsewhere(
   cut: FinalCut,
 ) {
   require all == rulings + [added]
-  require cut.position <= added.stretch.start or cut.position >= added.stretch.end
+  require not added.stretch.holds(cut.position)
   claim if found.settle(rulings) returns before and found.settle(all) returns after {
     before.final_cuts.has(cut) == after.final_cuts.has(cut)
   }

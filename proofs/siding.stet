@@ -42,23 +42,20 @@ pub proof fn siding_has_one_cut_for_each_covered_vote(
   require is_rising(votes),
     every cut: Int {
       votes.has(cut) == any candidate in found.candidates {
-        stretch.start < candidate.position < stretch.end
-          and turns.has_vote(candidate.votes, division, cut)
+        stretch.holds(candidate.position) and turns.has_vote(candidate.votes, division, cut)
       }
     }
 
   claim if found.side_with(division, stretch) returns sided {
     is_rising(sided.cuts)
       and are_close(sided.cuts, votes, found.tolerance)
-      and if votes.all(vote => stretch.start < vote < stretch.end) { sided.cuts == votes }
+      and if votes.all(vote => stretch.holds(vote)) { sided.cuts == votes }
   }
 
   if found.side_with(division, stretch) returns sided {
     rising_lists_are_equal(votes, found.freed_cuts(division, stretch))
     sided_cuts_are_close(found, division, sided)
-    if votes.all(vote => stretch.start < vote < stretch.end) {
-      covered_votes_stay(sided.cuts, votes, stretch)
-    }
+    if votes.all(vote => stretch.holds(vote)) { covered_votes_stay(sided.cuts, votes, stretch) }
   }
 }
 

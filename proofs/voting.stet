@@ -62,9 +62,7 @@ spec fn are_gathered(
         and is_nearest(vote.position, free[vote.division], position)
         and apart(vote.position, position) <= tolerance
     })
-    and (every j in 0..votes.size {
-      every i in 0..j { votes[i].division < votes[j].division }
-    })
+    and are_in_division_order(votes)
     and every division in 0..count {
       (any vote in votes { vote.division == division }) or every cut: Int {
         if free[division].has(cut) { apart(cut, position) > tolerance }
