@@ -17,11 +17,11 @@ pub fn Division.new(length: Int, cuts: [Int]) -> Division fails Problem {
   claim if succeeds { result.length == length and result.cuts == cuts.sorted() }
 
   if length < 0 { fail :negative_length(length) }
-  if cuts.first_where(cut => cut <= 0 or cut >= length) is some(cut) { fail :cut_outside(cut) }
-
-  in_order = cuts.sorted()
-  for i in 1..in_order.size {
-    if in_order[i - 1] == in_order[i] { fail :repeated_cut(in_order[i]) }
+  in_order = Stretch { start: 0, end: length }.checked_cuts(cuts) catch fault {
+    match fault {
+      :outside(cut) => fail :cut_outside(cut)
+      :repeated(cut) => fail :repeated_cut(cut)
+    }
   }
 
   Division { length, cuts: in_order }

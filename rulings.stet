@@ -49,16 +49,18 @@ fn SortedRulings.new(rulings: [Ruling], length: Int) -> SortedRulings fails Prob
 fn check_ruling(ruling: Ruling, index: Int, length: Int) fails Problem {
   claim succeeds == ruling.is_valid(length)
 
-  Stretch { start, end } = ruling.stretch
-  if min(start, end) < 0 or max(start, end) > length { fail :ruling_outside(index) }
-  if end - start < 2 { fail :ruling_covers_nothing(index) }
-  if ruling.cuts.first_where(cut => cut <= start or cut >= end) is some(cut) {
-    fail :ruled_cut_not_covered(index, cut)
+  ruling.stretch.check(length) catch fault {
+    match fault {
+      :outside => fail :ruling_outside(index)
+      :covers_nothing => fail :ruling_covers_nothing(index)
+    }
   }
 
-  in_order = ruling.cuts.sorted()
-  for at in 1..in_order.size {
-    if in_order[at - 1] == in_order[at] { fail :ruled_cut_repeated(index, in_order[at]) }
+  _ = ruling.stretch.checked_cuts(ruling.cuts) catch fault {
+    match fault {
+      :outside(cut) => fail :ruled_cut_not_covered(index, cut)
+      :repeated(cut) => fail :ruled_cut_repeated(index, cut)
+    }
   }
 }
 

@@ -20,10 +20,13 @@ pub fn Consensus.side_with(self, division: Int, stretch: Stretch) -> Ruling fail
 
   claim if succeeds { is_rising(result.cuts) and result.is_valid(@length) }
 
-  Stretch { start, end } = stretch
   if division < 0 or division >= @division_count { fail :no_such_division(division) }
-  if min(start, end) < 0 or max(start, end) > @length { fail :stretch_outside(stretch) }
-  if end - start < 2 { fail :stretch_covers_nothing(stretch) }
+  stretch.check(@length) catch fault {
+    match fault {
+      :outside => fail :stretch_outside(stretch)
+      :covers_nothing => fail :stretch_covers_nothing(stretch)
+    }
+  }
 
   own = @own_votes_within(division, stretch)
   proof freed_cuts_have_room(self, division, stretch)
