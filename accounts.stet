@@ -16,46 +16,45 @@ fn Consensus.accounts(
 ) -> List<List<AccountEntry>> {
   claim @are_accounts(result, final_cuts, rulings.items)
 
-  all = @votes_within(Stretch { start: 0, end: @length })
   upheld = Set.of(final_cuts.flat_map(cut => cut.votes))
-  covered = @candidates.filter(candidate => rulings.cover(candidate.position))
-  freed = Set.of(covered.flat_map(candidate => candidate.votes))
   prove every vote: Vote {
     upheld.has(vote) == is_upheld(vote.division, vote.position, final_cuts)
   }
 
-  prove every vote: Vote {
-    freed.has(vote) == @is_set_aside(vote.division, vote.position, rulings.items)
+  // Asking the rulings about each ballot would be slower, since ballots come a division at a time.
+  covered = Set.of(@candidates.map(one => one.position).filter(position => rulings.cover(position)))
+  prove every candidate in @candidates {
+    covered.has(candidate.position) == is_covered(candidate.position, rulings.items)
   }
 
   List.filled_by(@division_count, division => {
-    own = cuts_from(all, division)
-    proof own_are_the_freed_cuts(self, Stretch { start: 0, end: @length }, all, division, own)
-    account = own.map(position => {
-      AccountEntry { position, outcome: outcome_of(Vote { division, position }, upheld, freed) }
+    var account = @ballots[division].map(ballot => {
+      AccountEntry { position: ballot.cut, outcome: ballot.outcome(division, upheld, covered) }
     })
 
+    spec unsorted = account
+    account.sort_by(entry => entry.position)
+    proof sorted_entries_are_the_cuts(self, division, unsorted, account)
+    proof freed_ballots_are_covered(self, division, rulings.items)
     prove @is_account(account, division, final_cuts, rulings.items)
     account
   })
 }
 
-fn outcome_of(vote: Vote, upheld: Set<Vote>, freed: Set<Vote>) -> Outcome {
-  if upheld.has(vote) { :upheld } else if freed.has(vote) { :overruled } else { :outvoted }
+fn Ballot.outcome(self, division: Int, upheld: Set<Vote>, covered: Set<Int>) -> Outcome {
+  if upheld.has(Vote { division, position: @cut }) { return :upheld }
+  if covered.has(@candidate) { :overruled } else { :outvoted }
 }
 
 spec fn is_upheld(division: Int, position: Int, final_cuts: [FinalCut]) -> Bool {
   any cut in final_cuts { turns.has_vote(cut.votes, division, position) }
 }
 
-// Whether it's a vote for a covered candidate.
-spec fn Consensus.is_set_aside(self, division: Int, position: Int, rulings: [Ruling]) -> Bool {
-  any candidate in @candidates {
-    is_covered(candidate.position, rulings) and turns.has_vote(candidate.votes, division, position)
-  }
+spec fn Consensus.is_freed_by_any(self, division: Int, cut: Int, rulings: [Ruling]) -> Bool {
+  any ruling in rulings { @is_freed(division, cut, ruling.stretch) }
 }
 
-// It lists the division's votes for all the candidates in order, each with its outcome.
+// It lists all the division's cuts in order, each with its outcome.
 spec fn Consensus.is_account(
   self,
   account: [AccountEntry],
@@ -63,16 +62,15 @@ spec fn Consensus.is_account(
   final_cuts: [FinalCut],
   rulings: [Ruling],
 ) -> Bool {
-  account.map(entry => entry.position) == @freed_cuts(division, Stretch { start: 0, end: @length })
-    and every entry in account {
-      if is_upheld(division, entry.position, final_cuts) {
-        entry.outcome is :upheld
-      } else if @is_set_aside(division, entry.position, rulings) {
-        entry.outcome is :overruled
-      } else {
-        entry.outcome is :outvoted
-      }
+  account.map(entry => entry.position) == @own_cuts(division) and every entry in account {
+    if is_upheld(division, entry.position, final_cuts) {
+      entry.outcome is :upheld
+    } else if @is_freed_by_any(division, entry.position, rulings) {
+      entry.outcome is :overruled
+    } else {
+      entry.outcome is :outvoted
     }
+  }
 }
 
 spec fn Consensus.are_accounts(

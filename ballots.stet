@@ -1,3 +1,5 @@
+// A consensus keeps its votes by division as well as by candidate. Whatever needs one division's
+// votes reads them here, and so spends no time on anyone else's.
 part of cuts
 
 // One division's cut, and the position of the candidate that it's a vote for.
@@ -31,21 +33,50 @@ fn add_ballots(edit ballots: [List<Ballot>], candidate: Candidate) {
   }
 }
 
-// Returns one division's votes for the candidates inside the stretch, in order. It spends no time
-// on anyone else's.
+// Returns one division's votes for the candidates inside the stretch, in order. They're the cuts
+// that a ruling on it frees.
 fn Consensus.own_votes_within(self, division: Int, stretch: Stretch) -> List<Int> {
   proved require 0 <= division < @division_count, stretch.start < stretch.end
   claim result == @freed_cuts(division, stretch)
 
   own = @ballots[division]
-  start = own.partition_point(ballot => ballot.candidate <= stretch.start)
-  end = own.partition_point(ballot => ballot.candidate < stretch.end)
+  later = own[own.partition_point(ballot => ballot.candidate <= stretch.start)..]
+  count = later.find_where(ballot => ballot.candidate >= stretch.end) else later.size
 
   // The candidates' own order won't do, since votes can cross.
-  var cuts = own[start..end].map(ballot => ballot.cut)
+  var cuts = later[..count].map(ballot => ballot.cut)
   cuts.sort()
   proof rising_lists_are_equal(cuts, @freed_cuts(division, stretch))
   cuts
+}
+
+// All the cuts that one division made, in order.
+spec fn Consensus.own_cuts(self, division: Int) -> [Int] {
+  claim rules.are_cuts(result)
+  claim every cut: Int { result.has(cut) == is_counted(@candidates, division, cut) }
+
+  prove every cut: Int {
+    if is_counted(@candidates, division, cut) {
+      0 < cut < @length and range_list(1, @length)[cut - 1] == cut
+    }
+  }
+
+  range_list(1, @length).filter(cut => is_counted(@candidates, division, cut))
+}
+
+// Whether a ruling on the stretch frees this cut, by covering the candidate that it's a vote for.
+spec fn Consensus.is_freed(self, division: Int, cut: Int, stretch: Stretch) -> Bool {
+  any candidate in @candidates {
+    stretch.holds(candidate.position) and turns.has_vote(candidate.votes, division, cut)
+  }
+}
+
+// The cuts of one division that a ruling on the stretch frees, in order.
+spec fn Consensus.freed_cuts(self, division: Int, stretch: Stretch) -> [Int] {
+  claim rules.are_cuts(result)
+  claim every cut: Int { result.has(cut) == @is_freed(division, cut, stretch) }
+
+  @own_cuts(division).filter(cut => @is_freed(division, cut, stretch))
 }
 
 // Whether these are just the division's votes for the candidates, in their order.

@@ -12,7 +12,7 @@ pub type Consensus {
   // In order of position, with those that have too little support. Every cut of every division is a
   // vote for exactly one of them.
   pub readonly candidates: List<Candidate>,
-  // The same votes by division, so that siding with one doesn't have to look through them all.
+  // The same votes by division.
   ballots: List<List<Ballot>>,
 }
   claim @length >= 0 and @tolerance >= 0

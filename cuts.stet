@@ -8,6 +8,7 @@ pub module
 
 part stretch, division, comparison, differences, scores, consensus, disputes
 part rulings, settlement, ruled_votes, accounts, siding, ballots
+part proofs/accounts
 part proofs/ballots
 part proofs/disputes
 part proofs/fractions

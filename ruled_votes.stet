@@ -10,20 +10,17 @@ fn Consensus.ruled_cuts(self, ruling: Ruling) -> List<FinalCut> {
     cut.position == ruling.cuts[at] and @is_ruled(cut, ruling.stretch, ruling.cuts)
   }
 
-  var cuts = ruling.cuts.map(position => FinalCut { position, basis: :ruled, votes: [] })
-  freed = @votes_within(ruling.stretch)
+  // With no cut to pair them with, nobody's ballots have to be read.
+  if ruling.cuts.is_empty() { return [] }
 
-  var voters = freed.map(vote => vote.division)
-  voters.dedup()
-  prove is_rising(voters)
-  prove every division in voters { 0 <= division < @division_count }
-  proof absent_divisions_have_no_pairs(self, ruling, freed, voters)
+  var cuts = ruling.cuts.map(position => FinalCut { position, basis: :ruled, votes: [] })
+  voters = @voters_within(ruling.stretch)
+  proof absent_divisions_have_no_pairs(self, ruling, voters)
   for at, division in voters {
     invariant @have_votes_before(voters.get(at) else @division_count, cuts, ruling)
 
-    own = cuts_from(freed, division)
-    proof own_are_the_freed_cuts(self, ruling.stretch, freed, division, own)
-    pairs = pairing.best_pairs_for_few(own, ruling.cuts, @tolerance)
+    freed = @own_votes_within(division, ruling.stretch)
+    pairs = pairing.best_pairs_for_few(freed, ruling.cuts, @tolerance)
     prove pairs == @freed_pairs(division, ruling.stretch, ruling.cuts)
     spec before = cuts
     add_votes(edit cuts, division, pairs)
@@ -56,56 +53,27 @@ fn add_votes(edit cuts: [FinalCut], division: Int, pairs: [Pair]) {
   }
 }
 
-// Returns all the votes for the candidates inside the stretch, in order of division and then of
-// position. The candidates' own order won't do, since votes can cross.
-fn Consensus.votes_within(self, stretch: Stretch) -> List<Vote> {
+// Returns, in order, the divisions that voted for a candidate inside the stretch. A ruling only
+// reads their ballots, so that it costs nothing for the rest of a crowd.
+fn Consensus.voters_within(self, stretch: Stretch) -> List<Int> {
   proved require stretch.start <= stretch.end
-  claim @are_freed_votes(result, stretch)
+  claim is_rising(result) and every division in result { 0 <= division < @division_count }
+  claim @has_every_voter(result, stretch)
 
-  start = @candidates.partition_point(candidate => candidate.position <= stretch.start)
-  end = @candidates.partition_point(candidate => candidate.position < stretch.end)
+  later = @candidates[@candidates.partition_point(one => one.position <= stretch.start)..]
+  count = later.find_where(one => one.position >= stretch.end) else later.size
 
-  var votes = @candidates[start..end].flat_map(candidate => candidate.votes)
-  proof votes_are_distinct(@candidates[start..end])
-
-  votes.sort_by(vote => (vote.division, vote.position))
-  votes
-}
-
-// Returns the positions of one division's votes, from a list that's in order of division.
-fn cuts_from(votes: [Vote], division: Int) -> List<Int> {
-  proved require are_by_division(votes)
-  claim is_rising(result)
-  claim every position: Int {
-    result.has(position) == turns.has_vote(votes, division, position)
+  var voters = List<Int>()
+  for candidate in later[..count] {
+    for vote in candidate.votes { voters.push(vote.division) }
   }
 
-  start = votes.partition_point(vote => vote.division < division)
-  end = votes.partition_point(vote => vote.division <= division)
-  votes[start..end].map(vote => vote.position)
+  voters.sort()
+  voters.dedup()
+  voters
 }
 
-spec fn Consensus.is_freed(self, division: Int, cut: Int, stretch: Stretch) -> Bool {
-  any candidate in @candidates {
-    stretch.holds(candidate.position) and turns.has_vote(candidate.votes, division, cut)
-  }
-}
-
-// One division's votes for the candidates inside the stretch, in order.
-spec fn Consensus.freed_cuts(self, division: Int, stretch: Stretch) -> [Int] {
-  claim rules.are_cuts(result)
-  claim every cut: Int { result.has(cut) == @is_freed(division, cut, stretch) }
-
-  prove every cut: Int {
-    if @is_freed(division, cut, stretch) {
-      0 < cut < @length and range_list(1, @length)[cut - 1] == cut
-    }
-  }
-
-  range_list(1, @length).filter(cut => @is_freed(division, cut, stretch))
-}
-
-// What `compare` claims to make of those and a ruling's cuts.
+// What `compare` claims to make of one division's freed cuts and a ruling's cuts.
 spec fn Consensus.freed_pairs(self, division: Int, stretch: Stretch, cuts: [Int]) -> [Pair] {
   freed = @freed_cuts(division, stretch)
   if not rules.are_cuts(cuts) { return [] }

@@ -63,8 +63,11 @@ fn Consensus.final_cuts(self, rulings: SortedRulings) -> List<FinalCut> {
   claim are_in_order(result) and every cut in result { 0 < cut.position < @length }
   claim @are_final_cuts(result, rulings.items)
 
-  var cuts = @accepted()
-    .filter(candidate => not rulings.cover(candidate.position))
+  // Starting from `accepted()` would copy the votes of the covered candidates too.
+  var cuts = @candidates
+    .filter(
+      candidate => candidate.support() >= @min_support and not rulings.cover(candidate.position)
+    )
     .map(candidate => FinalCut {
       position: candidate.position,
       basis: :voted,

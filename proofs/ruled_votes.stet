@@ -1,51 +1,11 @@
 // Why a ruled cut has just the freed votes that are paired with it.
 part of cuts
 
-spec fn are_by_division(votes: [Vote]) -> Bool {
-  every j in 0..votes.size {
-    every i in 0..j {
-      votes[i].division < votes[j].division
-        or (votes[i].division == votes[j].division and votes[i].position < votes[j].position)
+spec fn Consensus.has_every_voter(self, voters: [Int], stretch: Stretch) -> Bool {
+  every candidate in @candidates {
+    if stretch.holds(candidate.position) {
+      every vote in candidate.votes { voters.has(vote.division) }
     }
-  }
-}
-
-spec fn Consensus.are_freed_votes(self, votes: [Vote], stretch: Stretch) -> Bool {
-  are_by_division(votes)
-    and (every vote in votes { @is_freed(vote.division, vote.position, stretch) })
-    and every candidate in @candidates {
-      if stretch.holds(candidate.position) {
-        every vote in candidate.votes { votes.has(vote) }
-      }
-    }
-}
-
-proof fn votes_are_distinct(candidates: [Candidate]) {
-  require every candidate in candidates { are_in_division_order(candidate.votes) }
-
-  require every j in 0..candidates.size {
-    every i in 0..j { share_no_vote(candidates[i], candidates[j]) }
-  }
-
-  decreases candidates.size
-
-  spec votes = candidates.flat_map(candidate => candidate.votes)
-  claim every vote in votes {
-    any candidate in candidates { candidate.votes.has(vote) }
-  }
-
-  claim every candidate in candidates {
-    every vote in candidate.votes { votes.has(vote) }
-  }
-
-  claim every j in 0..votes.size {
-    every i in 0..j { votes[i] != votes[j] }
-  }
-
-  if candidates.last() is some(last) {
-    earlier = candidates[..candidates.size - 1]
-    votes_are_distinct(earlier)
-    prove votes == earlier.flat_map(candidate => candidate.votes) + last.votes
   }
 }
 
@@ -55,34 +15,8 @@ proof fn rising_lists_are_equal(one: [Int], other: [Int]) {
   claim one == other
 }
 
-proof fn own_are_the_freed_cuts(
-  found: Consensus,
-  stretch: Stretch,
-  freed: [Vote],
-  division: Int,
-  own: [Int],
-) {
-  require found.are_freed_votes(freed, stretch), is_rising(own)
-  require every cut in own { turns.has_vote(freed, division, cut) }
-  require every vote in freed {
-    if vote.division == division { own.has(vote.position) }
-  }
-
-  claim own == found.freed_cuts(division, stretch)
-
-  prove every cut in found.freed_cuts(division, stretch) { found.is_freed(division, cut, stretch) }
-
-  rising_lists_are_equal(own, found.freed_cuts(division, stretch))
-}
-
-proof fn absent_divisions_have_no_pairs(
-  found: Consensus,
-  ruling: Ruling,
-  freed: [Vote],
-  voters: [Int],
-) {
-  require found.are_freed_votes(freed, ruling.stretch),
-    every vote in freed { voters.has(vote.division) }
+proof fn absent_divisions_have_no_pairs(found: Consensus, ruling: Ruling, voters: [Int]) {
+  require found.has_every_voter(voters, ruling.stretch)
   claim every division in 0..found.division_count {
     voters.has(division) or found.freed_pairs(division, ruling.stretch, ruling.cuts).size == 0
   }
@@ -92,7 +26,7 @@ proof fn absent_divisions_have_no_pairs(
       found.freed_pairs(division, ruling.stretch, ruling.cuts).size == 0
     }
   } by {
-    own_are_the_freed_cuts(found, ruling.stretch, freed, division, [])
+    rising_lists_are_equal([], found.freed_cuts(division, ruling.stretch))
   }
 }
 

@@ -51,20 +51,15 @@ pub proof fn every_cut_is_accounted_for(
   }
 
   if consensus(divisions, tolerance, min_support) returns found {
-    whole = Stretch { start: 0, end: found.length }
-    prove every index, division in divisions {
-      found.freed_cuts(index, whole) == division.cuts
-    } by {
+    prove every index, division in divisions { found.own_cuts(index) == division.cuts } by {
       prove cuts_of(divisions)[index] == division.cuts
-      prove every cut in division.cuts {
-        is_counted(found.candidates, index, cut) and found.is_freed(index, cut, whole)
+      prove every cut in division.cuts { is_counted(found.candidates, index, cut) }
+
+      prove every cut in found.own_cuts(index) { division.cuts.has(cut) } by {
+        prove is_counted(found.candidates, index, cut)
       }
 
-      prove every cut in found.freed_cuts(index, whole) { division.cuts.has(cut) } by {
-        prove found.is_freed(index, cut, whole)
-      }
-
-      rising_lists_are_equal(found.freed_cuts(index, whole), division.cuts)
+      rising_lists_are_equal(found.own_cuts(index), division.cuts)
     }
   }
 }
@@ -95,10 +90,9 @@ pub proof fn no_cut_votes_twice_or_too_far(found: Consensus, rulings: [Ruling]) 
   }
 
   if found.settle(rulings) returns settled {
-    whole = Stretch { start: 0, end: found.length }
     prove every cut in settled.final_cuts {
       are_sound_votes(cut.votes, cut.position, found.length, found.division_count, found.tolerance)
-        and every vote in cut.votes { found.is_freed(vote.division, vote.position, whole) }
+        and every vote in cut.votes { is_counted(found.candidates, vote.division, vote.position) }
     } by {
       final_votes_are_sound(found, rulings, cut)
     }
@@ -111,7 +105,7 @@ pub proof fn no_cut_votes_twice_or_too_far(found: Consensus, rulings: [Ruling]) 
         })
       }
     } by {
-      prove found.freed_cuts(vote.division, whole).has(vote.position)
+      prove found.own_cuts(vote.division).has(vote.position)
       prove found.is_account(
         settled.accounts[vote.division],
         vote.division,
@@ -149,11 +143,10 @@ pub proof fn an_outvoted_cut_had_too_little_support(
   }
 
   if found.settle(rulings) returns settled {
-    whole = Stretch { start: 0, end: found.length }
     account = settled.accounts[vote.division]
     prove found.is_account(account, vote.division, settled.final_cuts, rulings)
-    prove found.is_freed(vote.division, vote.position, whole)
-    prove found.freed_cuts(vote.division, whole).has(vote.position)
+    prove is_counted(found.candidates, vote.division, vote.position)
+    prove found.own_cuts(vote.division).has(vote.position)
     prove any entry in account { entry.position == vote.position }
     a_vote_has_one_candidate(found, candidate, vote)
     if not is_covered(candidate.position, rulings) {
@@ -270,9 +263,7 @@ proof fn final_votes_are_sound(found: Consensus, rulings: [Ruling], cut: FinalCu
   claim are_sound_votes(
     cut.votes, cut.position, found.length, found.division_count, found.tolerance,
   )
-  claim every vote in cut.votes {
-    found.is_freed(vote.division, vote.position, Stretch { start: 0, end: found.length })
-  }
+  claim every vote in cut.votes { is_counted(found.candidates, vote.division, vote.position) }
 
   if rulings.first_where(ruling => found.is_ruled(cut, ruling.stretch, ruling.cuts.sorted()))
       is some(ruling) {

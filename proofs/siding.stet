@@ -89,7 +89,6 @@ pub proof fn siding_never_overrules_the_division(
       and rulings.has(sided)
       and found.settle(rulings) returns settled {
     account = settled.accounts[division]
-    whole = Stretch { start: 0, end: found.length }
     prove found.is_account(account, division, settled.final_cuts, rulings)
     prove every at, position in votes {
       is_upheld(division, position, settled.final_cuts)
@@ -97,7 +96,7 @@ pub proof fn siding_never_overrules_the_division(
         and has_ruled_vote(settled.final_cuts, sided.cuts[at], division, position)
     } by {
       a_sided_cut_keeps_its_vote(found, division, sided, rulings, settled.final_cuts, at)
-      prove found.freed_cuts(division, whole).has(position)
+      prove found.own_cuts(division).has(position)
       prove any entry in account { entry.position == position }
     }
   }
