@@ -33,8 +33,9 @@ pub Consensus is Equal
 
 // Finds the cuts that at least `min_support` of the divisions support. A division supports a
 // position if it has a cut within `tolerance` of it, which isn't counted for a stronger candidate.
-// A position that more than half of them made exactly, and at least `min_support`, is stronger than
-// any that they didn't.
+//
+// A position is firm if more than half of the divisions, and at least `min_support`, cut exactly
+// there. Firm positions get their votes first, so that a few strays can't move such a cut.
 pub fn consensus(divisions: [Division], tolerance: Int, min_support: Int) -> Consensus
     fails Problem {
   claim succeeds
@@ -69,7 +70,7 @@ pub fn consensus(divisions: [Division], tolerance: Int, min_support: Int) -> Con
     fail :different_lengths(length, other.length)
   }
 
-  quorum = max(divisions.size / 2 + 1, min_support)
+  quorum = voting.quorum_for(divisions.size, min_support)
   candidates = voting.candidates(divisions.map(division => division.cuts), tolerance, quorum)
   prove every candidate in candidates { candidate.votes.size <= divisions.size } by {
     pigeonhole_in_range(candidate.votes, vote => vote.division, 0, divisions.size)

@@ -27,23 +27,6 @@ pub spec fn is_nearer(one: Int, other: Int, position: Int) -> Bool {
     or (apart(one, position) == apart(other, position) and one < other)
 }
 
-// How many divisions would vote for a position, and from how far away in all.
-pub spec data Standing { support: Int, distance: Int, position: Int }
-
-pub spec fn standing(left: [List<Int>], position: Int, tolerance: Int) -> Standing {
-  Standing {
-    support: left.count(cuts => vote_from(cuts, position, tolerance) is not none),
-    distance: left.sum(cuts => apart(vote_from(cuts, position, tolerance) else position, position)),
-    position,
-  }
-}
-
-pub spec fn is_ahead(one: Standing, other: Standing) -> Bool {
-  if one.support != other.support { return one.support > other.support }
-  if one.distance != other.distance { return one.distance < other.distance }
-  one.position < other.position
-}
-
 pub spec fn is_left(left: [List<Int>], position: Int) -> Bool {
   any cuts in left { cuts.has(position) }
 }
@@ -62,24 +45,39 @@ pub spec fn is_firm(left: [List<Int>], position: Int, quorum: Int) -> Bool {
   makers(left, position) >= quorum
 }
 
-// A firm position is stronger than any that isn't. Otherwise their standings decide.
-pub spec fn is_stronger(
-  left: [List<Int>],
-  one: Int,
-  other: Int,
-  tolerance: Int,
-  quorum: Int,
-) -> Bool {
-  if is_firm(left, one, quorum) != is_firm(left, other, quorum) {
-    return is_firm(left, one, quorum)
-  }
+// How many divisions would vote for a position.
+pub spec fn support_for(left: [List<Int>], position: Int, tolerance: Int) -> Int {
+  left.count(cuts => vote_from(cuts, position, tolerance) is not none)
+}
 
-  is_ahead(standing(left, one, tolerance), standing(left, other, tolerance))
+// How far away their votes would be, in all.
+pub spec fn distance_to(left: [List<Int>], position: Int, tolerance: Int) -> Int {
+  left.sum(cuts => apart(vote_from(cuts, position, tolerance) else position, position))
+}
+
+// All that decides whose turn it is, with what matters most first.
+pub spec data Standing { is_firm: Bool, support: Int, distance: Int, position: Int }
+
+pub spec fn standing(left: [List<Int>], position: Int, tolerance: Int, quorum: Int) -> Standing {
+  Standing {
+    is_firm: is_firm(left, position, quorum),
+    support: support_for(left, position, tolerance),
+    distance: distance_to(left, position, tolerance),
+    position,
+  }
+}
+
+pub spec fn is_ahead(one: Standing, other: Standing) -> Bool {
+  if one.is_firm != other.is_firm { return one.is_firm }
+  if one.support != other.support { return one.support > other.support }
+  if one.distance != other.distance { return one.distance < other.distance }
+  one.position < other.position
 }
 
 pub spec fn is_strongest(left: [List<Int>], position: Int, tolerance: Int, quorum: Int) -> Bool {
+  best = standing(left, position, tolerance, quorum)
   is_left(left, position) and every other: Int {
-    if is_left(left, other) { not is_stronger(left, other, position, tolerance, quorum) }
+    if is_left(left, other) { not is_ahead(standing(left, other, tolerance, quorum), best) }
   }
 }
 

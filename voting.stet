@@ -16,9 +16,9 @@ import ./rules {
   is_someones_cut, share_no_vote,
 }
 import ./turns {
-  Standing, after_turn, are_all_votes, has_vote, is_ahead, is_firm, is_left, is_nearer,
-  is_strongest, is_strongest_first, is_whole_count, left_after, makers, standing, took_turns,
-  vote_from,
+  Standing, after_turn, are_all_votes, distance_to, has_vote, is_ahead, is_left, is_nearer,
+  is_strongest, is_strongest_first, is_whole_count, left_after, makers, standing, support_for,
+  took_turns, vote_from,
 }
 
 // One division's cut. `division` is an index into the divisions that were given.
@@ -30,10 +30,20 @@ pub data Candidate { position: Int, votes: List<Vote> }
 
 pub fn Candidate.support(self) -> Int { @votes.size }
 
+// Returns how many divisions have to cut at exactly one position to make it firm. That's more than
+// half of them, and never so few that a firm position could be rejected.
+pub fn quorum_for(division_count: Size, min_support: Int) -> Int {
+  claim result == turns.quorum_of(division_count, min_support)
+
+  max(division_count / 2 + 1, min_support)
+}
+
 // One division's cuts that haven't been counted yet.
 type FreeCuts = SortedMap<Int, ()>
 
-// The order in which candidates are taken. It doesn't depend on the order of the divisions.
+// What decides a position's turn, with what matters most first. Firm positions go before all
+// others. After that comes the most support, then the least total distance to the votes, and then
+// the earliest position. None of it depends on the order of the divisions.
 data Rank { is_firm: Bool, support: Size, distance: i128, position: Int }
 
 fn Candidate.rank(self, quorum: Int) -> Rank {
@@ -47,11 +57,10 @@ fn Candidate.rank(self, quorum: Int) -> Rank {
 }
 
 fn goes_before(a: Rank, b: Rank) -> Bool {
-  claim result
-    == if a.is_firm != b.is_firm { a.is_firm } else { is_ahead(a.as_standing(), b.as_standing()) }
+  claim result == is_ahead(a.as_standing(), b.as_standing())
 
-  if a.is_firm != b.is_firm { return a.is_firm }
-  (-a.support, a.distance, a.position) < (-b.support, b.distance, b.position)
+  (not a.is_firm, -a.support, a.distance, a.position)
+    < (not b.is_firm, -b.support, b.distance, b.position)
 }
 
 // Returns candidates in order of position. Every cut is a vote for exactly one of them.
@@ -105,7 +114,7 @@ fn take_turns(divisions: [List<Int>], tolerance: Int, quorum: Int) -> List<Candi
     proof gathered_are_all(candidate.votes, free, left, queued.position, tolerance)
     proof votes_make_standing(candidate.votes, left, queued.position, tolerance)
     rank = candidate.rank(quorum)
-    prove rank.is_true_of(left, queued.position, tolerance, quorum)
+    prove rank.as_standing() == standing(left, queued.position, tolerance, quorum)
     if rank == queued {
       prove is_strongest(left, queued.position, tolerance, quorum)
       spec before = free
@@ -149,7 +158,9 @@ fn first_queue(
     candidate.rank(quorum)
   })
 
-  prove every at, rank in ranks { rank.is_true_of(divisions, positions[at], tolerance, quorum) }
+  prove every at, rank in ranks {
+    rank.as_standing() == standing(divisions, positions[at], tolerance, quorum)
+  }
 
   prove are_queued(ranks, divisions, tolerance, quorum)
   Heap.of(ranks, goes_before)

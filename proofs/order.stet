@@ -194,6 +194,7 @@ proof fn order_is_ignored(a: [List<Int>], b: [List<Int>], position: Int, toleran
   require is_permutation(a, b)
   claim is_left(a, position) == is_left(b, position)
   claim makers(a, position) == makers(b, position)
-  claim standing(a, position, tolerance) == standing(b, position, tolerance)
+  claim support_for(a, position, tolerance) == support_for(b, position, tolerance)
+  claim distance_to(a, position, tolerance) == distance_to(b, position, tolerance)
   claim is_permutation(after_turn(a, position, tolerance), after_turn(b, position, tolerance))
 }

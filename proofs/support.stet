@@ -192,7 +192,7 @@ proof fn support_grows(fewer: [List<Int>], more: [List<Int>], position: Int, tol
 
   decreases fewer.size
   claim supporters(fewer, position, tolerance) <= supporters(more, position, tolerance)
-  claim supporters(more, position, tolerance) == standing(more, position, tolerance).support
+  claim supporters(more, position, tolerance) == support_for(more, position, tolerance)
 
   if fewer.size > 0 {
     support_grows(fewer[..fewer.size - 1], more[..more.size - 1], position, tolerance)
@@ -254,12 +254,15 @@ proof fn shared_cut_stays(
     shared_cut_stays(earlier, divisions, cut, tolerance, quorum)
     if not has_unanimous(earlier, cut, divisions.size) {
       prove every cuts in left { vote_from(cuts, cut, tolerance) == cut }
-      prove standing(left, cut, tolerance).support == left.size
-      prove standing(left, cut, tolerance).distance == 0
+      prove support_for(left, cut, tolerance) == left.size
+      prove distance_to(left, cut, tolerance) == 0
       voting.votes_make_standing(last.votes, left, last.position, tolerance)
       prove is_left(left, cut)
       prove makers(left, cut) == left.size
-      prove not is_ahead(standing(left, cut, tolerance), standing(left, last.position, tolerance))
+      prove not is_ahead(
+        standing(left, cut, tolerance, quorum),
+        standing(left, last.position, tolerance, quorum),
+      )
       prove last.votes.size == left.size
       prove every vote in last.votes { vote.position == last.position }
     }

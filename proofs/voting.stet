@@ -107,25 +107,14 @@ spec fn exact_count(votes: [Vote], position: Int) -> Int {
 }
 
 spec fn Rank.as_standing(self) -> Standing {
-  Standing { support: @support, distance: @distance, position: @position }
-}
-
-spec fn Rank.is_true_of(
-  self,
-  left: [List<Int>],
-  position: Int,
-  tolerance: Int,
-  quorum: Int,
-) -> Bool {
-  @is_firm == is_firm(left, position, quorum)
-    and @as_standing() == standing(left, position, tolerance)
+  Standing { is_firm: @is_firm, support: @support, distance: @distance, position: @position }
 }
 
 pub proof fn votes_make_standing(votes: [Vote], left: [List<Int>], position: Int, tolerance: Int) {
   require are_all_votes(votes, left, position, tolerance)
   decreases left.size
-  claim standing(left, position, tolerance)
-    == Standing { support: votes.size, distance: distance_of(votes, position), position }
+  claim support_for(left, position, tolerance) == votes.size
+  claim distance_to(left, position, tolerance) == distance_of(votes, position)
   claim if tolerance >= 0 { makers(left, position) == exact_count(votes, position) }
 
   if left.last() is some(cuts) {
@@ -174,14 +163,13 @@ spec fn is_queued(
 ) -> Bool {
   any rank in queue {
     rank.position == position
-      and (rank.is_firm or not is_firm(left, position, quorum))
-      and not is_ahead(standing(left, position, tolerance), rank.as_standing())
+      and not is_ahead(standing(left, position, tolerance, quorum), rank.as_standing())
   }
 }
 
 // How many ranks are out of date. Between two turns, each is only brought up to date once.
 spec fn stale_count(queue: [Rank], left: [List<Int>], tolerance: Int, quorum: Int) -> Int {
-  queue.count(rank => not rank.is_true_of(left, rank.position, tolerance, quorum))
+  queue.count(rank => rank.as_standing() != standing(left, rank.position, tolerance, quorum))
 }
 
 proof fn requeuing_helps(
@@ -195,7 +183,7 @@ proof fn requeuing_helps(
   quorum: Int,
 ) {
   require is_permutation(rest + [stale], before), is_permutation(after, rest + [fresh])
-  require fresh.is_true_of(left, stale.position, tolerance, quorum), stale != fresh
+  require fresh.as_standing() == standing(left, stale.position, tolerance, quorum), stale != fresh
   require are_queued(before, left, tolerance, quorum)
   claim are_queued(after, left, tolerance, quorum)
   claim 0
@@ -234,11 +222,14 @@ proof fn queue_outlasts_turn(
 
 proof fn no_turn_improves(left: [List<Int>], taken: Int, position: Int, tolerance: Int) {
   decreases left.size
-  claim not is_ahead(
-    standing(after_turn(left, taken, tolerance), position, tolerance),
-    standing(left, position, tolerance),
-  )
-  claim makers(after_turn(left, taken, tolerance), position) <= makers(left, position)
+
+  spec after = after_turn(left, taken, tolerance)
+
+  claim makers(after, position) <= makers(left, position)
+  claim support_for(after, position, tolerance) <= support_for(left, position, tolerance)
+  claim if support_for(after, position, tolerance) == support_for(left, position, tolerance) {
+    distance_to(after, position, tolerance) >= distance_to(left, position, tolerance)
+  }
 
   if left.size > 0 {
     no_turn_improves(left[..left.size - 1], taken, position, tolerance)
