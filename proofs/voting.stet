@@ -1,103 +1,6 @@
 // Why the queue takes the candidates in turn, and why that's a fair count.
 part of voting
 
-spec fn are_valid(free: [FreeCuts]) -> Bool {
-  every cuts in free { cuts.is_valid() }
-}
-
-// Whether the maps have just these cuts.
-spec fn holds(free: [FreeCuts], left: [List<Int>]) -> Bool {
-  are_valid(free) and free.size == left.size and every division in 0..free.size {
-    every cut: Int { free[division].has(cut) == left[division].has(cut) }
-  }
-}
-
-spec fn is_nearest(cut: Int, cuts: FreeCuts, position: Int) -> Bool {
-  cuts.has(cut) and every other: Int {
-    if cuts.has(other) { not is_nearer(other, cut, position) }
-  }
-}
-
-// Whether no other division has a free cut within the tolerance.
-spec fn are_all_voters(voters: [Int], free: [FreeCuts], position: Int, tolerance: Int) -> Bool {
-  is_rising(voters)
-    and (every division in voters { 0 <= division < free.size })
-    and every division in 0..free.size {
-      voters.has(division) or every cut: Int {
-        if free[division].has(cut) { apart(cut, position) > tolerance }
-      }
-    }
-}
-
-// The index still has the cuts that were used up, but that can only add voters.
-proof fn near_are_all_voters(
-  index: CutIndex,
-  divisions: [List<Int>],
-  near: [Int],
-  free: [FreeCuts],
-  left: [List<Int>],
-  position: Int,
-  tolerance: Int,
-) {
-  require index.has_cuts_of(divisions), index.are_all_near(near, position, tolerance)
-  require holds(free, left), left.size == divisions.size
-  require every division, cuts in left {
-    every cut in cuts { divisions[division].has(cut) }
-  }
-
-  claim are_all_voters(near, free, position, tolerance)
-}
-
-// Whether these are the votes of the first `count` divisions.
-spec fn are_gathered(
-  votes: [Vote],
-  free: [FreeCuts],
-  count: Int,
-  position: Int,
-  tolerance: Int,
-) -> Bool {
-  0 <= count <= free.size
-    and (every vote in votes {
-      0 <= vote.division < count
-        and is_nearest(vote.position, free[vote.division], position)
-        and apart(vote.position, position) <= tolerance
-    })
-    and are_in_division_order(votes)
-    and every division in 0..count {
-      (any vote in votes { vote.division == division }) or every cut: Int {
-        if free[division].has(cut) { apart(cut, position) > tolerance }
-      }
-    }
-}
-
-proof fn gathered_are_all(
-  votes: [Vote],
-  free: [FreeCuts],
-  left: [List<Int>],
-  position: Int,
-  tolerance: Int,
-) {
-  require holds(free, left), are_gathered(votes, free, free.size, position, tolerance)
-  claim are_all_votes(votes, left, position, tolerance)
-
-  // The map's nearest cut is in the list, and the list's is in the map, so they're the same.
-  prove every vote in votes {
-    vote_from(left[vote.division], position, tolerance) == vote.position
-  } by {
-    prove left[vote.division].has(vote.position)
-    if vote_from(left[vote.division], position, tolerance) is some(cut) {
-      prove free[vote.division].has(cut)
-    }
-  }
-
-  // So a division that can vote has voted.
-  prove every division, cuts in left {
-    if vote_from(cuts, position, tolerance) is some(cut) { has_vote(votes, division, cut) }
-  } by {
-    if vote_from(cuts, position, tolerance) is some(cut) { prove free[division].has(cut) }
-  }
-}
-
 spec fn distance_of(votes: [Vote], position: Int) -> Int {
   votes.sum(vote => apart(vote.position, position))
 }
@@ -127,24 +30,8 @@ pub proof fn votes_make_standing(votes: [Vote], left: [List<Int>], position: Int
   }
 }
 
-spec fn are_without(free: [FreeCuts], before: [FreeCuts], votes: [Vote]) -> Bool {
-  are_valid(free) and free.size == before.size and every division in 0..free.size {
-    every cut: Int {
-      free[division].has(cut) == (before[division].has(cut) and not has_vote(votes, division, cut))
-    }
-  }
-}
-
-proof fn votes_leave(
-  before: [FreeCuts],
-  free: [FreeCuts],
-  left: [List<Int>],
-  candidate: Candidate,
-  tolerance: Int,
-) {
-  require holds(before, left), are_without(free, before, candidate.votes)
-  require are_all_votes(candidate.votes, left, candidate.position, tolerance)
-  claim holds(free, after_turn(left, candidate.position, tolerance))
+spec fn is_queue_for(queue: [Rank], left: [List<Int>], tolerance: Int, quorum: Int) -> Bool {
+  is_heap(queue, goes_before) and are_queued(queue, left, tolerance, quorum)
 }
 
 // Each cut that's left has a rank in the queue, which is at least as good as its true one.
