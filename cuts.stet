@@ -29,8 +29,8 @@ import ./rules {
   is_mirror, is_rising, share_no_vote,
 }
 import ./turns {
-  after_turn, distance_to, is_ahead, is_firm, is_left, is_strongest_first, is_whole_count,
-  left_after, makers, quorum_of, standing, support_for, took_turns, vote_from,
+  after_turn, distance_to, is_ahead, is_firm, is_strongest_first, is_unused, is_whole_count, makers,
+  quorum_of, standing, support_for, took_turns, unused_after, vote_from,
 }
 import ./voting
 

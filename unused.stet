@@ -5,7 +5,7 @@ part proofs/unused
 import sorted { SortedMap }
 import ./nearby { CutIndex }
 import ./rules { apart, are_in_division_order, is_rising }
-import ./turns { after_turn, are_all_votes, has_vote, is_left, is_nearer, vote_from }
+import ./turns { after_turn, are_all_votes, has_vote, is_nearer, is_unused, vote_from }
 import ./voting { Candidate, Vote }
 
 type CutSet = SortedMap<Int, ()>
@@ -34,7 +34,7 @@ pub fn UnusedCuts.new(divisions: [List<Int>], tolerance: Int) -> UnusedCuts {
 // Returns each position where someone cut, whether or not that cut is still unused.
 pub fn UnusedCuts.positions(self) -> List<Int> {
   claim every position: Int {
-    if is_left(@lists, position) { result.has(position) }
+    if is_unused(@lists, position) { result.has(position) }
   }
 
   @index.positions()
@@ -49,7 +49,7 @@ pub fn UnusedCuts.candidate_at(self, position: Int) -> Candidate {
 
 // The same, but none if all the cuts at exactly that position are used up.
 pub fn UnusedCuts.candidate_if_unused(self, position: Int) -> Candidate? {
-  claim (result is not none) == is_left(@lists, position)
+  claim (result is not none) == is_unused(@lists, position)
   claim if result is some(candidate) {
     candidate.position == position and are_all_votes(candidate.votes, @lists, position, @tolerance)
   }

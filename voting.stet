@@ -11,9 +11,8 @@ part proofs/voting
 
 import ./rules { apart, has_fair_votes, is_counted, is_fair_count, is_someones_cut, share_no_vote }
 import ./turns {
-  Standing, after_turn, are_all_votes, distance_to, is_ahead, is_left, is_strongest,
-  is_strongest_first, is_whole_count, left_after, makers, standing, support_for, took_turns,
-  vote_from,
+  Standing, after_turn, are_all_votes, distance_to, is_ahead, is_strongest, is_strongest_first,
+  is_unused, is_whole_count, makers, standing, support_for, took_turns, unused_after, vote_from,
 }
 import ./unused { UnusedCuts }
 
@@ -81,7 +80,7 @@ fn take_turns(divisions: [List<Int>], tolerance: Int, quorum: Int) -> List<Candi
   loop {
     invariant took_turns(chosen, divisions, tolerance, quorum)
     invariant unused.tolerance == tolerance
-      and unused.lists == left_after(chosen, divisions, tolerance)
+      and unused.lists == unused_after(chosen, divisions, tolerance)
     invariant is_queue_for(queue.items(), unused.lists, tolerance, quorum)
     decreases queue.size
 
@@ -110,42 +109,42 @@ fn first_queue(unused: UnusedCuts, quorum: Int) -> Heap<Rank> {
 // A rank only gets worse as cuts are used up. So if the first in the queue is still what it was,
 // it's the best of all, and the others needn't be brought up to date.
 fn pop_strongest(edit queue: Heap<Rank>, unused: UnusedCuts, quorum: Int) -> Candidate? {
-  spec left = unused.lists
+  spec lists = unused.lists
   spec tolerance = unused.tolerance
 
-  proved require is_queue_for(queue.items(), left, tolerance, quorum)
+  proved require is_queue_for(queue.items(), lists, tolerance, quorum)
   claim if result is some(strongest) {
-    is_strongest(left, strongest.position, tolerance, quorum)
-      and are_all_votes(strongest.votes, left, strongest.position, tolerance)
+    is_strongest(lists, strongest.position, tolerance, quorum)
+      and are_all_votes(strongest.votes, lists, strongest.position, tolerance)
       and is_queue_for(
         queue.items(),
-        after_turn(left, strongest.position, tolerance),
+        after_turn(lists, strongest.position, tolerance),
         tolerance,
         quorum,
       )
       and queue.size < old queue.size
   } else {
-    every cut: Int { not is_left(left, cut) }
+    every cut: Int { not is_unused(lists, cut) }
   }
 
   claim terminates
 
   loop {
-    invariant is_queue_for(queue.items(), left, tolerance, quorum) and queue.size <= old queue.size
-    decreases (queue.size, stale_count(queue.items(), left, tolerance, quorum))
+    invariant is_queue_for(queue.items(), lists, tolerance, quorum) and queue.size <= old queue.size
+    decreases (queue.size, stale_count(queue.items(), lists, tolerance, quorum))
 
     spec waiting = queue.items()
     queued = try queue.pop(goes_before)
     candidate = unused.candidate_if_unused(queued.position) else continue
     rank = rank_of(candidate, unused, quorum)
     if rank == queued {
-      prove is_strongest(left, queued.position, tolerance, quorum)
-      proof queue_outlasts_turn(queue.items(), left, queued.position, tolerance, quorum)
+      prove is_strongest(lists, queued.position, tolerance, quorum)
+      proof queue_outlasts_turn(queue.items(), lists, queued.position, tolerance, quorum)
       return candidate
     }
 
     spec rest = queue.items()
     queue.push(rank, goes_before)
-    proof requeuing_helps(waiting, rest, queue.items(), queued, rank, left, tolerance, quorum)
+    proof requeuing_helps(waiting, rest, queue.items(), queued, rank, lists, tolerance, quorum)
   }
 }

@@ -27,23 +27,24 @@ test "a division votes once for a candidate, and its cut is counted once" {
 
 // Works out every position's support again for each candidate that it takes.
 fn plain_candidates(divisions: [List<Int>], tolerance: Int, quorum: Int) -> List<Candidate> {
-  var left = copy divisions, chosen = List<Candidate>()
+  var unused = copy divisions, chosen = List<Candidate>()
   loop {
-    options = left.flat_map(cuts => cuts).map(position => plain_votes(left, position, tolerance))
-    firm = options.filter(option => left.count(cuts => cuts.has(option.position)) >= quorum)
+    options =
+      unused.flat_map(cuts => cuts).map(position => plain_votes(unused, position, tolerance))
+    firm = options.filter(option => unused.count(cuts => cuts.has(option.position)) >= quorum)
     best = (if firm.is_empty() { options } else { firm }).min_by(option => {
       distance = option.votes.sum(vote => (vote.position - option.position).abs())
       (-option.votes.size, distance, option.position)
     }) else return chosen.sorted_by(candidate => candidate.position)
 
-    for vote in best.votes { left[vote.division].retain(cut => cut != vote.position) }
+    for vote in best.votes { unused[vote.division].retain(cut => cut != vote.position) }
     chosen.push(best)
   }
 }
 
-fn plain_votes(left: [List<Int>], position: Int, tolerance: Int) -> Candidate {
+fn plain_votes(unused: [List<Int>], position: Int, tolerance: Int) -> Candidate {
   var votes = List<Vote>()
-  for division, cuts in left {
+  for division, cuts in unused {
     close = cuts.filter(cut => (cut - position).abs() <= tolerance)
     if close.min_by(cut => ((cut - position).abs(), cut)) is some(cut) {
       votes.push(Vote { division, position: cut })

@@ -17,7 +17,7 @@ pub proof fn a_dispute_has_a_cut_that_not_everyone_made(
       prove found.candidates.has(candidate) and found.is_contested(candidate)
       prove rules.has_fair_votes(candidate, cuts_of(divisions), tolerance)
         and rules.is_someones_cut(candidate)
-      prove is_left(cuts_of(divisions), candidate.position)
+      prove is_unused(cuts_of(divisions), candidate.position)
       if divisions.all(division => division.cuts.has(candidate.position)) {
         a_cut_that_everyone_made_is_kept(divisions, tolerance, min_support, candidate.position)
       }

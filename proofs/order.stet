@@ -147,7 +147,7 @@ proof fn earlier_turns(
   decreases taken.size
   claim took_turns(taken[..size], divisions, tolerance, quorum)
   claim if size < taken.size {
-    is_left(left_after(taken[..size], divisions, tolerance), taken[size].position)
+    is_unused(unused_after(taken[..size], divisions, tolerance), taken[size].position)
   }
 
   if size < taken.size {
@@ -169,30 +169,30 @@ proof fn turns_are_the_same(
   require took_turns(ours, a, tolerance, quorum), took_turns(theirs, b, tolerance, quorum)
   decreases ours.size
   claim are_renumbered(ours, theirs, a, b)
-  claim is_permutation(left_after(ours, a, tolerance), left_after(theirs, b, tolerance))
+  claim is_permutation(unused_after(ours, a, tolerance), unused_after(theirs, b, tolerance))
   claim every i in 0..a.size {
     every j in 0..b.size {
       if a[i] == b[j] {
-        left_after(ours, a, tolerance)[i] == left_after(theirs, b, tolerance)[j]
+        unused_after(ours, a, tolerance)[i] == unused_after(theirs, b, tolerance)[j]
       }
     }
   }
 
   if ours.last() is some(one) and theirs.last() is some(other) {
-    our_left = left_after(ours[..ours.size - 1], a, tolerance)
-    their_left = left_after(theirs[..theirs.size - 1], b, tolerance)
+    our_unused = unused_after(ours[..ours.size - 1], a, tolerance)
+    their_unused = unused_after(theirs[..theirs.size - 1], b, tolerance)
     turns_are_the_same(ours[..ours.size - 1], theirs[..theirs.size - 1], a, b, tolerance, quorum)
-    order_is_ignored(our_left, their_left, one.position, tolerance)
-    order_is_ignored(our_left, their_left, other.position, tolerance)
+    order_is_ignored(our_unused, their_unused, one.position, tolerance)
+    order_is_ignored(our_unused, their_unused, other.position, tolerance)
     prove one.position == other.position
-    voting.votes_make_standing(one.votes, our_left, one.position, tolerance)
-    voting.votes_make_standing(other.votes, their_left, other.position, tolerance)
+    voting.votes_make_standing(one.votes, our_unused, one.position, tolerance)
+    voting.votes_make_standing(other.votes, their_unused, other.position, tolerance)
   }
 }
 
 proof fn order_is_ignored(a: [List<Int>], b: [List<Int>], position: Int, tolerance: Int) {
   require is_permutation(a, b)
-  claim is_left(a, position) == is_left(b, position)
+  claim is_unused(a, position) == is_unused(b, position)
   claim makers(a, position) == makers(b, position)
   claim support_for(a, position, tolerance) == support_for(b, position, tolerance)
   claim distance_to(a, position, tolerance) == distance_to(b, position, tolerance)

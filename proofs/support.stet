@@ -31,7 +31,7 @@ pub proof fn a_well_supported_cut_is_found(
         }
       }
 
-      prove is_left(spare_cuts(accepted, all), cut)
+      prove is_unused(spare_cuts(accepted, all), cut)
       support_grows(all, spare_cuts(accepted, all), cut, tolerance)
     }
   }
@@ -46,7 +46,7 @@ pub proof fn no_other_cut_could_be_accepted(
 ) {
   claim if consensus(divisions, tolerance, min_support) returns found {
     spare = spare_cuts(found.accepted(), cuts_of(divisions))
-    if is_left(spare, cut) { supporters(spare, cut, tolerance) < min_support }
+    if is_unused(spare, cut) { supporters(spare, cut, tolerance) < min_support }
   }
 
   if consensus(divisions, tolerance, min_support) returns found {
@@ -57,7 +57,7 @@ pub proof fn no_other_cut_could_be_accepted(
     prove every taken: List<Candidate> {
       if is_permutation(found.candidates, taken)
           and is_whole_count(taken, all, tolerance, quorum)
-          and is_left(spare, cut) {
+          and is_unused(spare, cut) {
         supporters(spare, cut, tolerance) < min_support
       }
     } by {
@@ -67,7 +67,7 @@ pub proof fn no_other_cut_could_be_accepted(
         }
 
         spare_cuts_stay(taken, all, spare, cut, tolerance, quorum, min_support)
-        prove is_left(left_after(taken, all, tolerance), cut)
+        prove is_unused(unused_after(taken, all, tolerance), cut)
       }
     }
   }
@@ -94,8 +94,8 @@ pub proof fn a_cut_that_everyone_made_is_kept(
       }
     } by {
       shared_cut_stays(taken, all, cut, tolerance, quorum)
-      prove not is_left(left_after(taken, all, tolerance), cut)
-      prove not left_after(taken, all, tolerance)[0].has(cut)
+      prove not is_unused(unused_after(taken, all, tolerance), cut)
+      prove not unused_after(taken, all, tolerance)[0].has(cut)
     }
   }
 }
@@ -213,7 +213,7 @@ proof fn spare_cuts_stay(
   require took_turns(taken, divisions, tolerance, quorum), are_among(spare, divisions)
   require tolerance >= 0, quorum >= min_support
   require 0 < cut < Int.max_value(),
-    is_left(spare, cut),
+    is_unused(spare, cut),
     supporters(spare, cut, tolerance) >= min_support
   require every candidate in taken {
     candidate.votes.size < min_support or every vote in candidate.votes {
@@ -222,14 +222,14 @@ proof fn spare_cuts_stay(
   }
 
   decreases taken.size
-  claim are_among(spare, left_after(taken, divisions, tolerance))
+  claim are_among(spare, unused_after(taken, divisions, tolerance))
 
   if taken.last() is some(last) {
     earlier = taken[..taken.size - 1]
-    left = left_after(earlier, divisions, tolerance)
+    unused = unused_after(earlier, divisions, tolerance)
     spare_cuts_stay(earlier, divisions, spare, cut, tolerance, quorum, min_support)
-    support_grows(spare, left, cut, tolerance)
-    voting.votes_make_standing(last.votes, left, last.position, tolerance)
+    support_grows(spare, unused, cut, tolerance)
+    voting.votes_make_standing(last.votes, unused, last.position, tolerance)
     prove last.votes.size >= min_support
   }
 }
@@ -246,24 +246,24 @@ proof fn shared_cut_stays(
   require every cuts in divisions { cuts.has(cut) }, quorum <= divisions.size
   decreases taken.size
   claim has_unanimous(taken, cut, divisions.size)
-    or every cuts in left_after(taken, divisions, tolerance) { cuts.has(cut) }
+    or every cuts in unused_after(taken, divisions, tolerance) { cuts.has(cut) }
 
   if taken.last() is some(last) {
     earlier = taken[..taken.size - 1]
-    left = left_after(earlier, divisions, tolerance)
+    unused = unused_after(earlier, divisions, tolerance)
     shared_cut_stays(earlier, divisions, cut, tolerance, quorum)
     if not has_unanimous(earlier, cut, divisions.size) {
-      prove every cuts in left { vote_from(cuts, cut, tolerance) == cut }
-      prove support_for(left, cut, tolerance) == left.size
-      prove distance_to(left, cut, tolerance) == 0
-      voting.votes_make_standing(last.votes, left, last.position, tolerance)
-      prove is_left(left, cut)
-      prove makers(left, cut) == left.size
+      prove every cuts in unused { vote_from(cuts, cut, tolerance) == cut }
+      prove support_for(unused, cut, tolerance) == unused.size
+      prove distance_to(unused, cut, tolerance) == 0
+      voting.votes_make_standing(last.votes, unused, last.position, tolerance)
+      prove is_unused(unused, cut)
+      prove makers(unused, cut) == unused.size
       prove not is_ahead(
-        standing(left, cut, tolerance, quorum),
-        standing(left, last.position, tolerance, quorum),
+        standing(unused, cut, tolerance, quorum),
+        standing(unused, last.position, tolerance, quorum),
       )
-      prove last.votes.size == left.size
+      prove last.votes.size == unused.size
       prove every vote in last.votes { vote.position == last.position }
     }
   }
@@ -281,20 +281,20 @@ proof fn firm_cut_stays(
   require is_firm(divisions, cut, quorum)
   decreases taken.size
   claim has_firm_near(taken, divisions, cut, tolerance, quorum)
-    or is_firm(left_after(taken, divisions, tolerance), cut, quorum)
+    or is_firm(unused_after(taken, divisions, tolerance), cut, quorum)
 
   if taken.last() is some(last) {
     earlier = taken[..taken.size - 1]
-    left = left_after(earlier, divisions, tolerance)
+    unused = unused_after(earlier, divisions, tolerance)
     firm_cut_stays(earlier, divisions, cut, tolerance, quorum)
     if not has_firm_near(earlier, divisions, cut, tolerance, quorum) {
       // The cut was still firm at this turn, so whatever took the turn was firm too.
-      prove is_firm(left, last.position, quorum)
+      prove is_firm(unused, last.position, quorum)
       if apart(last.position, cut) <= tolerance {
-        voting.votes_make_standing(last.votes, left, last.position, tolerance)
-        makers_grow(left, divisions, last.position)
+        voting.votes_make_standing(last.votes, unused, last.position, tolerance)
+        makers_grow(unused, divisions, last.position)
       } else {
-        makers_grow(left, after_turn(left, last.position, tolerance), cut)
+        makers_grow(unused, after_turn(unused, last.position, tolerance), cut)
       }
     }
   }

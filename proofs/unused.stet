@@ -6,9 +6,9 @@ spec fn are_valid(sets: [CutSet]) -> Bool {
 }
 
 // Whether the sets have just these cuts.
-spec fn holds(sets: [CutSet], left: [List<Int>]) -> Bool {
-  are_valid(sets) and sets.size == left.size and every division in 0..sets.size {
-    every cut: Int { sets[division].has(cut) == left[division].has(cut) }
+spec fn holds(sets: [CutSet], unused: [List<Int>]) -> Bool {
+  are_valid(sets) and sets.size == unused.size and every division in 0..sets.size {
+    every cut: Int { sets[division].has(cut) == unused[division].has(cut) }
   }
 }
 
@@ -54,25 +54,25 @@ spec fn are_gathered(
 proof fn gathered_are_all(
   votes: [Vote],
   sets: [CutSet],
-  left: [List<Int>],
+  unused: [List<Int>],
   position: Int,
   tolerance: Int,
 ) {
-  require holds(sets, left), are_gathered(votes, sets, sets.size, position, tolerance)
-  claim are_all_votes(votes, left, position, tolerance)
+  require holds(sets, unused), are_gathered(votes, sets, sets.size, position, tolerance)
+  claim are_all_votes(votes, unused, position, tolerance)
 
   // The set's nearest cut is in the list, and the list's is in the set, so they're the same.
   prove every vote in votes {
-    vote_from(left[vote.division], position, tolerance) == vote.position
+    vote_from(unused[vote.division], position, tolerance) == vote.position
   } by {
-    prove left[vote.division].has(vote.position)
-    if vote_from(left[vote.division], position, tolerance) is some(cut) {
+    prove unused[vote.division].has(vote.position)
+    if vote_from(unused[vote.division], position, tolerance) is some(cut) {
       prove sets[vote.division].has(cut)
     }
   }
 
   // So a division that can vote has voted.
-  prove every division, cuts in left {
+  prove every division, cuts in unused {
     if vote_from(cuts, position, tolerance) is some(cut) { has_vote(votes, division, cut) }
   } by {
     if vote_from(cuts, position, tolerance) is some(cut) { prove sets[division].has(cut) }
@@ -90,11 +90,11 @@ spec fn are_without(sets: [CutSet], before: [CutSet], votes: [Vote]) -> Bool {
 proof fn votes_leave(
   before: [CutSet],
   sets: [CutSet],
-  left: [List<Int>],
+  unused: [List<Int>],
   candidate: Candidate,
   tolerance: Int,
 ) {
-  require holds(before, left), are_without(sets, before, candidate.votes)
-  require are_all_votes(candidate.votes, left, candidate.position, tolerance)
-  claim holds(sets, after_turn(left, candidate.position, tolerance))
+  require holds(before, unused), are_without(sets, before, candidate.votes)
+  require are_all_votes(candidate.votes, unused, candidate.position, tolerance)
+  claim holds(sets, after_turn(unused, candidate.position, tolerance))
 }

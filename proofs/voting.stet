@@ -13,15 +13,20 @@ spec fn Rank.as_standing(self) -> Standing {
   Standing { is_firm: @is_firm, support: @support, distance: @distance, position: @position }
 }
 
-pub proof fn votes_make_standing(votes: [Vote], left: [List<Int>], position: Int, tolerance: Int) {
-  require are_all_votes(votes, left, position, tolerance)
-  decreases left.size
-  claim support_for(left, position, tolerance) == votes.size
-  claim distance_to(left, position, tolerance) == distance_of(votes, position)
-  claim if tolerance >= 0 { makers(left, position) == exact_count(votes, position) }
+pub proof fn votes_make_standing(
+  votes: [Vote],
+  unused: [List<Int>],
+  position: Int,
+  tolerance: Int,
+) {
+  require are_all_votes(votes, unused, position, tolerance)
+  decreases unused.size
+  claim support_for(unused, position, tolerance) == votes.size
+  claim distance_to(unused, position, tolerance) == distance_of(votes, position)
+  claim if tolerance >= 0 { makers(unused, position) == exact_count(votes, position) }
 
-  if left.last() is some(cuts) {
-    earlier = left[..left.size - 1]
+  if unused.last() is some(cuts) {
+    earlier = unused[..unused.size - 1]
     if vote_from(cuts, position, tolerance) is none {
       votes_make_standing(votes, earlier, position, tolerance)
     } else {
@@ -30,33 +35,33 @@ pub proof fn votes_make_standing(votes: [Vote], left: [List<Int>], position: Int
   }
 }
 
-spec fn is_queue_for(queue: [Rank], left: [List<Int>], tolerance: Int, quorum: Int) -> Bool {
-  is_heap(queue, goes_before) and are_queued(queue, left, tolerance, quorum)
+spec fn is_queue_for(queue: [Rank], unused: [List<Int>], tolerance: Int, quorum: Int) -> Bool {
+  is_heap(queue, goes_before) and are_queued(queue, unused, tolerance, quorum)
 }
 
-// Each cut that's left has a rank in the queue, which is at least as good as its true one.
-spec fn are_queued(queue: [Rank], left: [List<Int>], tolerance: Int, quorum: Int) -> Bool {
+// Each unused cut has a rank in the queue, which is at least as good as its true one.
+spec fn are_queued(queue: [Rank], unused: [List<Int>], tolerance: Int, quorum: Int) -> Bool {
   every position: Int {
-    if is_left(left, position) { is_queued(queue, left, position, tolerance, quorum) }
+    if is_unused(unused, position) { is_queued(queue, unused, position, tolerance, quorum) }
   }
 }
 
 spec fn is_queued(
   queue: [Rank],
-  left: [List<Int>],
+  unused: [List<Int>],
   position: Int,
   tolerance: Int,
   quorum: Int,
 ) -> Bool {
   any rank in queue {
     rank.position == position
-      and not is_ahead(standing(left, position, tolerance, quorum), rank.as_standing())
+      and not is_ahead(standing(unused, position, tolerance, quorum), rank.as_standing())
   }
 }
 
 // How many ranks are out of date. Between two turns, each is only brought up to date once.
-spec fn stale_count(queue: [Rank], left: [List<Int>], tolerance: Int, quorum: Int) -> Int {
-  queue.count(rank => rank.as_standing() != standing(left, rank.position, tolerance, quorum))
+spec fn stale_count(queue: [Rank], unused: [List<Int>], tolerance: Int, quorum: Int) -> Int {
+  queue.count(rank => rank.as_standing() != standing(unused, rank.position, tolerance, quorum))
 }
 
 proof fn requeuing_helps(
@@ -65,61 +70,62 @@ proof fn requeuing_helps(
   after: [Rank],
   stale: Rank,
   fresh: Rank,
-  left: [List<Int>],
+  unused: [List<Int>],
   tolerance: Int,
   quorum: Int,
 ) {
   require is_permutation(rest + [stale], before), is_permutation(after, rest + [fresh])
-  require fresh.as_standing() == standing(left, stale.position, tolerance, quorum), stale != fresh
-  require are_queued(before, left, tolerance, quorum)
-  claim are_queued(after, left, tolerance, quorum)
+  require fresh.as_standing() == standing(unused, stale.position, tolerance, quorum), stale != fresh
+  require are_queued(before, unused, tolerance, quorum)
+  claim are_queued(after, unused, tolerance, quorum)
   claim 0
-    <= stale_count(after, left, tolerance, quorum)
-    < stale_count(before, left, tolerance, quorum)
+    <= stale_count(after, unused, tolerance, quorum)
+    < stale_count(before, unused, tolerance, quorum)
 
   prove after.has(fresh) and every other in rest { after.has(other) }
-  prove stale_count(after, left, tolerance, quorum) == stale_count(rest, left, tolerance, quorum)
+  prove stale_count(after, unused, tolerance, quorum)
+    == stale_count(rest, unused, tolerance, quorum)
 }
 
 proof fn queue_outlasts_turn(
   queue: [Rank],
-  left: [List<Int>],
+  unused: [List<Int>],
   taken: Int,
   tolerance: Int,
   quorum: Int,
 ) {
   require tolerance >= 0
   require every position: Int {
-    if is_left(left, position) and position != taken {
-      is_queued(queue, left, position, tolerance, quorum)
+    if is_unused(unused, position) and position != taken {
+      is_queued(queue, unused, position, tolerance, quorum)
     }
   }
 
-  spec after = after_turn(left, taken, tolerance)
+  spec after = after_turn(unused, taken, tolerance)
 
   claim are_queued(queue, after, tolerance, quorum)
 
   prove every position: Int {
-    if is_left(after, position) { is_queued(queue, after, position, tolerance, quorum) }
+    if is_unused(after, position) { is_queued(queue, after, position, tolerance, quorum) }
   } by {
-    prove is_left(left, position) and position != taken
-    no_turn_improves(left, taken, position, tolerance)
+    prove is_unused(unused, position) and position != taken
+    no_turn_improves(unused, taken, position, tolerance)
   }
 }
 
-proof fn no_turn_improves(left: [List<Int>], taken: Int, position: Int, tolerance: Int) {
-  decreases left.size
+proof fn no_turn_improves(unused: [List<Int>], taken: Int, position: Int, tolerance: Int) {
+  decreases unused.size
 
-  spec after = after_turn(left, taken, tolerance)
+  spec after = after_turn(unused, taken, tolerance)
 
-  claim makers(after, position) <= makers(left, position)
-  claim support_for(after, position, tolerance) <= support_for(left, position, tolerance)
-  claim if support_for(after, position, tolerance) == support_for(left, position, tolerance) {
-    distance_to(after, position, tolerance) >= distance_to(left, position, tolerance)
+  claim makers(after, position) <= makers(unused, position)
+  claim support_for(after, position, tolerance) <= support_for(unused, position, tolerance)
+  claim if support_for(after, position, tolerance) == support_for(unused, position, tolerance) {
+    distance_to(after, position, tolerance) >= distance_to(unused, position, tolerance)
   }
 
-  if left.size > 0 {
-    no_turn_improves(left[..left.size - 1], taken, position, tolerance)
+  if unused.size > 0 {
+    no_turn_improves(unused[..unused.size - 1], taken, position, tolerance)
   }
 }
 
@@ -127,11 +133,11 @@ proof fn turns_are_fair(taken: [Candidate], divisions: [List<Int>], tolerance: I
   require took_turns(taken, divisions, tolerance, quorum), tolerance >= 0
   decreases taken.size
 
-  spec left = left_after(taken, divisions, tolerance)
+  spec unused = unused_after(taken, divisions, tolerance)
 
-  claim are_used_up(taken, left, divisions, tolerance)
+  claim are_used_up(taken, unused, divisions, tolerance)
   claim are_distinct(taken)
-  claim are_left_or_counted(left, taken, divisions)
+  claim are_unused_or_counted(unused, taken, divisions)
 
   if taken.size > 0 {
     turns_are_fair(taken[..taken.size - 1], divisions, tolerance, quorum)
@@ -141,16 +147,16 @@ proof fn turns_are_fair(taken: [Candidate], divisions: [List<Int>], tolerance: I
 // Neither a chosen candidate's votes nor its position can be used again.
 spec fn are_used_up(
   chosen: [Candidate],
-  left: [List<Int>],
+  unused: [List<Int>],
   divisions: [List<Int>],
   tolerance: Int,
 ) -> Bool {
   every candidate in chosen {
     has_fair_votes(candidate, divisions, tolerance)
       and is_someones_cut(candidate)
-      and not is_left(left, candidate.position)
+      and not is_unused(unused, candidate.position)
       and every vote in candidate.votes {
-        0 <= vote.division < left.size and not left[vote.division].has(vote.position)
+        0 <= vote.division < unused.size and not unused[vote.division].has(vote.position)
       }
   }
 }
@@ -163,12 +169,14 @@ spec fn are_distinct(chosen: [Candidate]) -> Bool {
   }
 }
 
-spec fn are_left_or_counted(
-  left: [List<Int>],
+spec fn are_unused_or_counted(
+  unused: [List<Int>],
   chosen: [Candidate],
   divisions: [List<Int>],
 ) -> Bool {
-  left.size == divisions.size and every division, cuts in divisions {
-    every cut in cuts { left[division].has(cut) or is_counted(chosen, division, cut) }
+  unused.size == divisions.size and every division, cuts in divisions {
+    every cut in cuts {
+      unused[division].has(cut) or is_counted(chosen, division, cut)
+    }
   }
 }
