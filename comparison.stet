@@ -30,7 +30,7 @@ pub fn compare(first: Division, second: Division, tolerance: Int) -> Comparison 
       and is_best_pairing(result.pairs, first.cuts, second.cuts, tolerance)
   }
 
-  // Ties are broken in one fixed way, on which proofs/swap.stet relies.
+  // Ties are broken in one fixed way, on which the laws of swapping rely.
   claim if succeeds {
     result.pairs
       == pairing.plain_pairs(first.cuts, second.cuts, tolerance, first.cuts.size, second.cuts.size)

@@ -8,25 +8,33 @@ pub module
 
 part stretch, division, comparison, differences, scores, consensus, disputes
 part rulings, settlement, ruled_votes, accounts, siding, ballots
+
+// A promise about one call is a claim on that function. A promise about several calls, or about
+// what follows from those claims, is a law. Each law's `require` and `claim` lines are the promise,
+// and the lines after them are only steps for the prover.
+part laws/comparison
+part laws/scores
+
+// Lemmas, which promise a caller nothing. Each file serves the code and the laws of the same name.
 part proofs/accounts
 part proofs/ballots
+part proofs/comparison
 part proofs/disputes
-part proofs/fractions
 part proofs/judging
+part proofs/lists
 part proofs/order
 part proofs/order_of_disputes
-part proofs/reports
 part proofs/ruled_votes
+part proofs/scores
 part proofs/settlement
 part proofs/settlement_rules
 part proofs/siding
 part proofs/support
-part proofs/swap
 
 import ./pairing
 import ./rules {
   apart, are_close, are_in_division_order, is_best_pairing, is_counted, is_fair_count, is_in_order,
-  is_mirror, is_rising, share_no_vote,
+  is_mirror, is_rising, positions_of, share_no_vote,
 }
 import ./turns {
   after_turn, distance_to, is_ahead, is_firm, is_strongest_first, is_unused, is_whole_count, makers,

@@ -65,6 +65,10 @@ pub spec fn is_mirror(pairs: [Pair], others: [Pair]) -> Bool {
   }
 }
 
+pub spec fn positions_of(candidates: [Candidate]) -> [Int] {
+  candidates.map(candidate => candidate.position)
+}
+
 // So no division has two of the votes.
 pub spec fn are_in_division_order(votes: [Vote]) -> Bool {
   every j in 0..votes.size {

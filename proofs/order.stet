@@ -69,10 +69,6 @@ spec fn have_same_support(ours: [Candidate], theirs: [Candidate]) -> Bool {
   }
 }
 
-spec fn positions_of(candidates: [Candidate]) -> [Int] {
-  candidates.map(candidate => candidate.position)
-}
-
 proof fn same_are_accepted(ours: [Candidate], theirs: [Candidate], min_support: Int) {
   require have_same_support(ours, theirs)
   decreases ours.size

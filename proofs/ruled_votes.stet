@@ -9,12 +9,6 @@ spec fn Consensus.has_every_voter(self, voters: [Int], stretch: Stretch) -> Bool
   }
 }
 
-proof fn rising_lists_are_equal(one: [Int], other: [Int]) {
-  require is_rising(one), is_rising(other)
-  require every cut in one { other.has(cut) }, every cut in other { one.has(cut) }
-  claim one == other
-}
-
 proof fn absent_divisions_have_no_pairs(found: Consensus, ruling: Ruling, voters: [Int]) {
   require found.has_every_voter(voters, ruling.stretch)
   claim every division in 0..found.division_count {

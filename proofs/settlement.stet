@@ -30,11 +30,6 @@ spec fn Consensus.are_final_so_far(
     }
 }
 
-proof fn rising_is_sorted(cuts: [Int]) {
-  require is_rising(cuts)
-  claim cuts.sorted() == cuts
-}
-
 proof fn ruled_cuts_are_new(
   found: Consensus,
   cuts: [FinalCut],

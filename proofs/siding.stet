@@ -158,16 +158,6 @@ proof fn few_votes_fit(found: Consensus, division: Int, votes: [Int], start: Int
   pigeonhole_in_range(votes, vote => found.candidate_of(division, vote), start + 1, end)
 }
 
-proof fn rising_cuts_spread(cuts: [Int]) {
-  require is_rising(cuts)
-  decreases cuts.size
-  claim every j in 0..cuts.size {
-    every i in 0..j { cuts[j] - cuts[i] >= j - i }
-  }
-
-  if cuts.size > 0 { rising_cuts_spread(cuts[..cuts.size - 1]) }
-}
-
 proof fn covered_votes_stay(cuts: [Int], votes: [Int], stretch: Stretch) {
   require are_moved_inside(cuts, votes, stretch), is_rising(votes)
   require every vote in votes { stretch.holds(vote) }

@@ -1,6 +1,31 @@
-// It doesn't matter which division goes first.
+// A comparison reports every cut once, and it doesn't matter which division goes first.
 part of cuts
 
+// A cut is in one of the three lists, and any other position is in none. Those lists all rise, so
+// none of them has it twice.
+pub proof fn each_cut_is_reported_once(a: Division, b: Division, tolerance: Int, cut: Int) {
+  claim if compare(a, b, tolerance) returns found {
+    Int(found.exact().has(cut))
+        + Int(found.near_misses().any(pair => pair.first == cut))
+        + Int(found.missed.has(cut))
+      == Int(a.cuts.has(cut))
+  }
+
+  claim if compare(a, b, tolerance) returns found {
+    Int(found.exact().has(cut))
+        + Int(found.near_misses().any(pair => pair.second == cut))
+        + Int(found.extra.has(cut))
+      == Int(b.cuts.has(cut))
+  }
+}
+
+pub proof fn near_misses_are_near(a: Division, b: Division, tolerance: Int) {
+  claim if compare(a, b, tolerance) returns found {
+    every pair in found.near_misses() { 0 < apart(pair.first, pair.second) <= tolerance }
+  }
+}
+
+// Missed cuts become extra and splits become merges. The other counts and the distance stay.
 pub proof fn swapping_only_exchanges_the_sides(a: Division, b: Division, tolerance: Int) {
   claim if compare(a, b, tolerance) returns forward and compare(b, a, tolerance) returns backward {
     are_swapped(forward, backward)
@@ -16,6 +41,7 @@ pub proof fn swapping_only_exchanges_the_sides(a: Division, b: Division, toleran
   }
 }
 
+// Precision and recall change places, and both agreements stay.
 pub proof fn swapping_keeps_the_scores(a: Division, b: Division, tolerance: Int) {
   claim if compare(a, b, tolerance) returns forward and compare(b, a, tolerance) returns backward {
     forward.agreement() == backward.agreement()
@@ -44,6 +70,8 @@ pub proof fn swapping_keeps_the_matches(a: Division, b: Division, tolerance: Int
   }
 }
 
+// The terms that those laws use.
+
 spec fn are_swapped_counts(one: Counts, other: Counts) -> Bool {
   one == Counts {
     ..other,
@@ -59,41 +87,4 @@ spec fn are_swapped(one: Comparison, other: Comparison) -> Bool {
     and is_mirror(one.pairs, other.pairs)
     and one.missed == other.extra
     and one.extra == other.missed
-}
-
-proof fn mirrors_are_worth_the_same(pairs: [Pair], others: [Pair]) {
-  require is_mirror(pairs, others)
-  claim rules.worth(pairs) == rules.worth(others)
-
-  if pairs.size > 0 {
-    mirrors_are_worth_the_same(pairs[..pairs.size - 1], others[..pairs.size - 1])
-  }
-}
-
-proof fn mirrors_match_alike(pairs: [Pair], others: [Pair]) {
-  require is_mirror(pairs, others)
-  claim pairs.filter(pair => pair.first == pair.second)
-    == others.filter(pair => pair.first == pair.second)
-  claim is_mirror(
-    pairs.filter(pair => pair.first != pair.second),
-    others.filter(pair => pair.first != pair.second),
-  )
-
-  if pairs.size > 0 {
-    mirrors_match_alike(pairs[..pairs.size - 1], others[..pairs.size - 1])
-  }
-}
-
-proof fn kinds_are_swapped(one: Comparison, other: Comparison, index: Int) {
-  require are_swapped(one, other), index >= 0
-  decreases index
-
-  spec ours = one.kinds_before(index)
-  spec theirs = other.kinds_before(index)
-
-  claim ours.count(kind => kind is :split) == theirs.count(kind => kind is :merge)
-  claim ours.count(kind => kind is :merge) == theirs.count(kind => kind is :split)
-  claim ours.count(kind => kind is :recut) == theirs.count(kind => kind is :recut)
-
-  if index > 0 { kinds_are_swapped(one, other, index - 1) }
 }

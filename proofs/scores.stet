@@ -1,14 +1,5 @@
-// Why `==` on fractions compares their values.
+// Why a fraction is in lowest terms, and why each value has only one.
 part of cuts
-
-pub proof fn equal_values_are_equal_fractions(a: Fraction, b: Fraction) {
-  claim (a == b) == (a.numerator * b.denominator == b.numerator * a.denominator)
-
-  if a.numerator * b.denominator == b.numerator * a.denominator {
-    lowest_terms_are_least(a.numerator, a.denominator, b.numerator, b.denominator)
-    lowest_terms_are_least(b.numerator, b.denominator, a.numerator, a.denominator)
-  }
-}
 
 proof fn dividing_leaves_no_factor(a: Int, b: Int, divisor: Int) {
   require a >= 0, 0 < b <= Int.max_value(), divisor > 0, a % divisor == 0, b % divisor == 0
