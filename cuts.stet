@@ -13,23 +13,23 @@ part rulings, settlement, ruled_votes, accounts, siding, ballots
 // what follows from those claims, is a law. Each law's `require` and `claim` lines are the promise,
 // and the lines after them are only steps for the prover.
 part laws/comparison
+part laws/consensus
+part laws/disputes
 part laws/scores
 
 // Lemmas, which promise a caller nothing. Each file serves the code and the laws of the same name.
 part proofs/accounts
 part proofs/ballots
 part proofs/comparison
+part proofs/consensus
 part proofs/disputes
 part proofs/judging
 part proofs/lists
-part proofs/order
-part proofs/order_of_disputes
 part proofs/ruled_votes
 part proofs/scores
 part proofs/settlement
 part proofs/settlement_rules
 part proofs/siding
-part proofs/support
 
 import ./pairing
 import ./rules {
