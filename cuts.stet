@@ -16,6 +16,8 @@ part laws/comparison
 part laws/consensus
 part laws/disputes
 part laws/scores
+part laws/settlement
+part laws/siding
 
 // Lemmas, which promise a caller nothing. Each file serves the code and the laws of the same name.
 part proofs/accounts
@@ -23,12 +25,10 @@ part proofs/ballots
 part proofs/comparison
 part proofs/consensus
 part proofs/disputes
-part proofs/judging
 part proofs/lists
 part proofs/ruled_votes
 part proofs/scores
 part proofs/settlement
-part proofs/settlement_rules
 part proofs/siding
 
 import ./pairing
