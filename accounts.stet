@@ -22,7 +22,7 @@ fn Consensus.accounts(
   }
 
   // Asking the rulings about each ballot would be slower, since ballots come a division at a time.
-  covered = Set.of(@candidates.map(one => one.position).filter(position => rulings.cover(position)))
+  covered = Set.of(rulings.covered_positions(@candidates))
   prove every candidate in @candidates {
     covered.has(candidate.position) == is_covered(candidate.position, rulings.items)
   }

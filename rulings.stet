@@ -70,6 +70,27 @@ fn SortedRulings.cover(self, position: Int) -> Bool {
   @items.get(@count_before(position)) is some(next) and next.stretch.start < position
 }
 
+// Returns the positions of the candidates that are covered, in one pass over both lists.
+fn SortedRulings.covered_positions(self, candidates: [Candidate]) -> List<Int> {
+  proved require is_rising(positions_of(candidates))
+  claim result == positions_of(candidates).filter(position => is_covered(position, @items))
+
+  var covered = List<Int>(), passed = 0
+  for at, candidate in candidates {
+    invariant covered
+      == positions_of(candidates[..at]).filter(position => is_covered(position, @items))
+    invariant 0 <= passed <= @items.size and every k in 0..passed {
+      at > 0 and @items[k].stretch.end <= candidates[at - 1].position
+    }
+
+    position = candidate.position
+    while passed < @items.size and @items[passed].stretch.end <= position { passed += 1 }
+    if @items.get(passed) is some(next) and next.stretch.start < position { covered.push(position) }
+  }
+
+  covered
+}
+
 // Shortens the stretch around a position that isn't covered, so that on each side it stops short of
 // the first one that is.
 fn SortedRulings.stop_short(self, reach: Stretch, position: Int) -> Stretch {
