@@ -28,7 +28,7 @@ fn Consensus.accounts(
   }
 
   List.filled_by(@division_count, division => {
-    var account = @ballots[division].map(ballot => {
+    var account = @ballots.of(division).map(ballot => {
       AccountEntry { position: ballot.cut, outcome: ballot.outcome(division, upheld, covered) }
     })
 

@@ -5,6 +5,36 @@ part of cuts
 // One division's cut, and the position of the candidate that it's a vote for.
 data Ballot { cut: Int, candidate: Int }
 
+// Each division's ballots, one division after another. With a list for each, settling in a large
+// crowd would spend most of its time on cache misses.
+type Ballots { items: List<Ballot>, starts: List<Int> }
+  claim @starts.size > 0 and every division in 0..@starts.size - 1 {
+    0 <= @starts[division] <= @starts[division + 1] <= @items.size
+  }
+
+Ballots is Equal
+
+fn Ballots.new(by_division: [List<Ballot>]) -> Ballots {
+  claim result.division_count() == by_division.size
+  claim every division, own in by_division { result.of(division) == own }
+
+  var items = List<Ballot>(), starts: List<Int> = [0]
+  for at, own in by_division {
+    invariant are_laid_out(items, starts, by_division[..at])
+
+    items.extend(own)
+    starts.push(items.size)
+  }
+
+  Ballots { items, starts }
+}
+
+fn Ballots.of(self, division: Int) -> [Ballot] {
+  proved require 0 <= division < @division_count()
+
+  @items[@starts[division]..@starts[division + 1]]
+}
+
 // Lists each division's votes, in the order of their candidates.
 fn ballots_by_division(candidates: [Candidate], division_count: Size) -> List<List<Ballot>> {
   proved require is_rising(positions_of(candidates))
@@ -39,7 +69,7 @@ fn Consensus.own_votes_within(self, division: Int, stretch: Stretch) -> List<Int
   proved require 0 <= division < @division_count, stretch.start < stretch.end
   claim result == @freed_cuts(division, stretch)
 
-  own = @ballots[division]
+  own = @ballots.of(division)
   later = own[own.partition_point(ballot => ballot.candidate <= stretch.start)..]
   count = later.find_where(ballot => ballot.candidate >= stretch.end) else later.size
 
@@ -78,6 +108,8 @@ spec fn Consensus.freed_cuts(self, division: Int, stretch: Stretch) -> [Int] {
 
   @own_cuts(division).filter(cut => @is_freed(division, cut, stretch))
 }
+
+spec fn Ballots.division_count(self) -> Int { @starts.size - 1 }
 
 // Whether these are just the division's votes for the candidates, in their order.
 spec fn are_ballots_of(own: [Ballot], division: Int, candidates: [Candidate]) -> Bool {

@@ -13,7 +13,7 @@ pub type Consensus {
   // vote for exactly one of them.
   pub readonly candidates: List<Candidate>,
   // The same votes by division.
-  ballots: List<List<Ballot>>,
+  ballots: Ballots,
 }
   claim @length >= 0 and @tolerance >= 0
   claim every candidate in @candidates { 0 < candidate.position < @length }
@@ -27,7 +27,9 @@ pub type Consensus {
   claim every j in 0..@candidates.size {
     every i in 0..j { share_no_vote(@candidates[i], @candidates[j]) }
   }
-  claim @ballots.size == @division_count and are_ballots(@ballots, @candidates)
+  claim @ballots.division_count() == @division_count and every division in 0..@division_count {
+    are_ballots_of(@ballots.of(division), division, @candidates)
+  }
 
 pub Consensus is Equal
 
@@ -76,7 +78,7 @@ pub fn consensus(divisions: [Division], tolerance: Int, min_support: Int) -> Con
     pigeonhole_in_range(candidate.votes, vote => vote.division, 0, divisions.size)
   }
 
-  ballots = ballots_by_division(candidates, divisions.size)
+  ballots = Ballots(ballots_by_division(candidates, divisions.size))
   Consensus { length, division_count: divisions.size, tolerance, min_support, candidates, ballots }
 }
 

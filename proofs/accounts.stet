@@ -8,15 +8,15 @@ proof fn sorted_entries_are_the_cuts(
   account: [AccountEntry],
 ) {
   require 0 <= division < found.division_count, is_permutation(account, unsorted)
-  require unsorted.size == found.ballots[division].size,
-    every at, ballot in found.ballots[division] { unsorted[at].position == ballot.cut }
+  require unsorted.size == found.ballots.of(division).size,
+    every at, ballot in found.ballots.of(division) { unsorted[at].position == ballot.cut }
   require every j in 0..account.size {
     every i in 0..j { account[i].position <= account[j].position }
   }
 
   claim account.map(entry => entry.position) == found.own_cuts(division)
 
-  prove are_ballots_of(found.ballots[division], division, found.candidates)
+  prove are_ballots_of(found.ballots.of(division), division, found.candidates)
   prove every j in 0..unsorted.size {
     every i in 0..j { unsorted[i].position != unsorted[j].position }
   }
@@ -34,7 +34,7 @@ proof fn sorted_entries_are_the_cuts(
 
 proof fn freed_ballots_are_covered(found: Consensus, division: Int, rulings: [Ruling]) {
   require 0 <= division < found.division_count
-  claim every ballot in found.ballots[division] {
+  claim every ballot in found.ballots.of(division) {
     found.is_freed_by_any(division, ballot.cut, rulings) == is_covered(ballot.candidate, rulings)
   }
 }

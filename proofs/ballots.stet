@@ -20,3 +20,12 @@ spec fn have_new_ballots(
       }
   }
 }
+
+spec fn are_laid_out(items: [Ballot], starts: [Int], by_division: [List<Ballot>]) -> Bool {
+  starts.size == by_division.size + 1
+    and starts[by_division.size] == items.size
+    and every division, own in by_division {
+      0 <= starts[division] <= starts[division + 1] <= items.size
+        and items[starts[division]..starts[division + 1]] == own
+    }
+}
