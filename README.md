@@ -1,156 +1,192 @@
 # cuts
-Compares two divisions of the same list into consecutive pieces, builds a consensus from several, and settles its disputes by a judge's rulings. Use it when people or programs mark the scenes of a transcript, say, and a cut that's off by a line should still count.
+This Stet package is for when several people, or programs, have cut the same list into consecutive pieces. They might have marked the scenes of a transcript, where they often differ by a line. It compares two of their divisions, builds a consensus from several, and lets a judge settle what they still dispute.
 
-Add it to your project with `stet add PATH/TO/THIS/FOLDER local/cuts`.
+## The words that it uses
+- A cut's **position** is the number of items before it. A **division** is the list's length and one person's cuts.
+- The **tolerance** is how many items apart two cuts may be and still mean the same thing.
+- A **candidate** is a position where someone cut, which the consensus considers.
+- Every cut is a **vote** for one candidate within the tolerance. A division has at most one vote for each candidate.
+- A candidate's **support** is its number of votes. The consensus accepts those with at least the `min_support` that you ask for.
+- A **stretch** is a run of items. They count from 0, so 78..88 has item 78 but not item 88.
+- A **dispute** is a stretch around candidates that not everyone voted for. A judge's **ruling** says which cuts belong in a stretch.
+
+## Compare, build a consensus, and settle
+Make a project, and add this package to it:
+
+```sh
+stet new scenes tool empty
+cd scenes
+stet add PATH/TO/THIS/FOLDER local/cuts
+```
+
+Put this program in src/main.stet, and start it with `stet run`:
 
 ```stet
 import local/cuts { Division, Ruling, Stretch }
 
 fn main() {
-  // A cut's position is the number of items before it. This list has 100.
+  // Three people mark the scenes of a transcript of 100 lines.
   ann = Division(100, [12, 30, 45, 60, 80])
   ben = Division(100, [12, 20, 31, 60, 83])
   cara = Division(100, [13, 30, 45, 60, 86])
 
+  // Compare two of them. Ann's 30 and Ben's 31 are close enough to be paired.
   found = cuts.compare(ann, ben, tolerance: 1)
-  Console.print("{found.exact()} {found.missed} {found.extra}")  // [12, 60] [45, 80] [20, 83]
-  Console.print("{found.agreement()}")  // 3/5, since 30 and 31 are paired too
+  Console.print("Both cut at {found.exact()}, and their agreement is {found.agreement()}")
+  Console.print("Only Ann cut at {found.missed}, and only Ben at {found.extra}")
 
+  // Build a consensus of the cuts that at least two of them support.
   agreed = cuts.consensus([ann, ben, cara], tolerance: 1, min_support: 2)
-  Console.print("{agreed.division().cuts}")  // [12, 30, 45, 60]
-  for dispute in agreed.disputes().first_items(1) {
-    Console.print("{dispute.stretch.start}..{dispute.stretch.end}")  // 78..88
+  Console.print("The consensus is {agreed.division().cuts}")
+  for dispute in agreed.disputes() {
+    Console.print("{dispute.stretch.start}..{dispute.stretch.end} is disputed")
   }
+
+  // Settle it. The judge puts one cut in 78..88, and sides with Ben, at index 1, on 43..47.
+  var rulings: List<Ruling> = [
+    Ruling { stretch: Stretch { start: 78, end: 88 }, cuts: [84] },
+    agreed.side_with(1, Stretch { start: 43, end: 47 }),
+  ]
+
+  // Wherever a dispute is still open, the judge confirms the cuts that stand there.
+  for open in agreed.settle(rulings).open_disputes {
+    rulings.push(Ruling { stretch: open.stretch, cuts: open.standing_cuts })
+  }
+
+  settled = agreed.settle(rulings)
+  overruled = settled.accounts[0].filter(entry => entry.outcome is :overruled)
+  Console.print("The final cuts are {settled.division().cuts}")
+  Console.print("Ann is overruled at {overruled.map(entry => entry.position)}")
 }
 ```
-demo/main.stet is a longer version, which prints a report.
 
-`Division(length, cuts)` takes its cuts in any order, and `pieces()` lists its pieces. A `Stretch` counts items from 0, and leaves out its `end`. A call fails with a `Problem` for a negative length or tolerance, a cut that's repeated or isn't between two items, divisions of different lengths, or a `min_support` that isn't from 1 to the number of divisions.
+It prints this:
 
-## Comparing two
-`compare(first, second, tolerance)` pairs the cuts in order, with the most matches and then the least total distance. Partners may be up to and including `tolerance` items apart.
+```text
+Both cut at [12, 60], and their agreement is 3/5
+Only Ann cut at [45, 80], and only Ben at [20, 83]
+The consensus is [12, 30, 45, 60]
+78..88 is disputed
+18..22 is disputed
+43..47 is disputed
+The final cuts are [12, 30, 60, 84]
+Ann is overruled at [45, 80]
+```
+
+For a longer report, run `stet run demo/main.stet` in this folder.
+
+## The finer rules
+Ties, and which fault is reported if a call has several, are in NOTES.md.
+
+### Divisions and comparisons
+`Division(length, cuts)` takes its cuts in any order, and `pieces()` lists its pieces. `compare(first, second, tolerance)` pairs the cuts in order, with the most matches, then the least total distance, and then the most exact matches. Partners may be up to and including `tolerance` items apart.
 
 | A `Comparison` has | Which is |
 |-|-|
 | `pairs`, `total_distance()` | All the matches, and the sum of their distances |
-| `exact()`, `near_misses()` | The matches that are at the same position, and the others |
+| `exact()`, `near_misses()` | The matches at the same position, and the others |
 | `missed`, `extra` | The unpaired cuts of the first division, and of the second |
-| `differences()` | The stretches between neighboring pairs that have unpaired cuts. One's `kind()` is `:split` if they're all extra, `:merge` if they're all missed, and otherwise `:recut` |
+| `differences()` | The stretches with unpaired cuts, between neighboring pairs or the list's ends. One's `kind()` is `:split` if they're all extra, `:merge` if they're all missed, and otherwise `:recut` |
 | `counts()` | How many there are of each of those |
 | `agreement()`, `exact_agreement()` | The share of all cuts that are paired (F1), or paired exactly. It's 1/1 if nobody cut |
 | `recall()`, `precision()` | The share of the first's cuts, or of the second's, that are paired. It's none if that division has no cuts |
 
 A score is a `Fraction` in lowest terms, with `==`, `is_less_than` and `to_float`.
 
-## A consensus of several
-`consensus(divisions, tolerance, min_support)` groups all the cuts into `candidates`. It repeatedly takes the position, among those where someone cut, at which the most divisions have an unused cut within the tolerance. Each of them votes with its nearest one, which is then used up. So the strongest candidate wins, even where two weaker ones could have shared its votes, and two divisions may have fewer consensus cuts than `compare` has pairs.
+### A consensus
+`consensus(divisions, tolerance, min_support)` takes one or more divisions, and chooses its candidates in turn. Each turn goes to the position of an unused cut at which the most divisions have an unused cut within the tolerance. Each of them votes with its nearest one, which is then used up.
 
-Firm positions are taken before all others, so that a few strays can't move a cut that most people made. A position is firm while more than half of the divisions, and at least `min_support`, have an unused cut at exactly that position. With a tolerance of 1 and a support of 3, the consensus of [10], [10], [10], [11] and [12] is [10], and the 12 is disputed. **Where no position is firm, a cut can still land where few made it.** With a support of 4, those five give [11], which has all their votes, and so no dispute. So a `min_support` above a bare majority can change the candidates and the disputes, while all those up to it give the same ones.
-
-The order matters where a piece is only a few tolerances long, since its two ends can become one cut. With a tolerance of 1, the unanimous consensus of [10, 11], [11, 12] and [11, 12] is just [11]. The leftover cuts show up in `disputes()`, and a ruling can put the lost one back.
+Firm positions go before all others, so that a few strays can't move a cut that most people made. A position is **firm** while more than half of the divisions, and at least `min_support`, have an unused cut exactly there.
 
 | A `Consensus` has | Which is |
 |-|-|
-| `candidates` | Each group's `position`, `votes` and `support()` |
+| `candidates` | Each one's `position`, `votes` and `support()` |
 | `accepted()`, `division()` | The candidates that have `min_support`, and the `Division` that they make |
-| `disputes()` | The stretches around the candidates that not everyone supports. The one with the most `disagreements` comes first, where each candidate adds its supporters times the other divisions |
+| `disputes()` | The stretches around the **contested** candidates, which not everyone supports. One reaches the tolerance plus one item beyond its candidates, within the list, and those that share an item are joined. The one with the most `disagreements` comes first, where each candidate adds its supporters times the other divisions. Ties are in the order of the list |
 
-## Settling the disputes
-A judge reads a disputed stretch, and gives a `Ruling`: the stretch, and the cuts that belong in it, in any order and perhaps none. `settle(rulings)` applies all the rulings so far, and says what's still open. This goes on from the example above:
+This way of choosing has two limits:
+- **Where no position is firm, a cut can land where few made it.** With a tolerance of 1 and a support of 3, the consensus of [10], [10], [10], [11] and [12] is [10], and the 12 is disputed. With a support of 4 it's [11], with no dispute. So a `min_support` above a bare majority can change the candidates and the disputes.
+- **The two ends of a short piece can become one cut,** since the strongest candidate wins even where two weaker ones could have shared its votes. With a tolerance of 1, the unanimous consensus of [10, 11], [11, 12] and [11, 12] is just [11]. The leftover cuts are disputed, and a ruling can put the lost one back. So two divisions may have fewer consensus cuts than `compare` has pairs.
 
-```stet
-// The judge puts one cut in 78..88, at 84, and sides with Ben, who has none in 43..47.
-var rulings: List<Ruling> = [
-  Ruling { stretch: Stretch { start: 78, end: 88 }, cuts: [84] },
-  agreed.side_with(1, Stretch { start: 43, end: 47 }),
-]
+### A settlement
+`settle(rulings)` applies all the rulings so far, so to change a decision, replace its ruling. A `Ruling` has any stretch, and its cuts in any order, or none.
 
-// Only 18..22 is still open. The judge confirms the cuts that stand there, which are none.
-for open in agreed.settle(rulings).open_disputes {
-  rulings.push(Ruling { stretch: open.stretch, cuts: open.standing_cuts })
-}
-
-settled = agreed.settle(rulings)
-Console.print("{settled.open_disputes.size} {settled.division().cuts}")  // 0 [12, 30, 60, 84]
-
-overruled = settled.accounts[0].filter(entry => entry.outcome is :overruled)
-Console.print("{overruled.map(entry => entry.position)}")  // Ann's [45, 80]
-```
-
-A ruling's stretch may be a dispute's, part of one, or any other. It covers the positions strictly between its start and end, and sets aside the candidates there, even unanimous ones. All their votes are freed for that ruling, even those outside the stretch, and each division's are paired with the ruling's cuts as `compare` would pair them. A ruled cut stands however few votes it gets. A candidate that isn't covered keeps all its votes, even those inside a ruling.
+A ruling **covers** the positions strictly inside its stretch, and replaces the candidates there, even unanimous ones. That **frees** all their votes, even those outside the stretch, and each division's are paired with that ruling's cuts as `compare` would pair them. A ruled cut stands however few votes it gets. A candidate that isn't covered keeps all its votes.
 
 | A `Settlement` has | Which is |
 |-|-|
 | `final_cuts`, `division()` | The rulings' cuts and the accepted candidates that no ruling covers, in order, and the `Division` that they make. Each has a `position`, its `votes`, and a `basis` of `:ruled` or `:voted` |
 | `accounts` | For each division, all its cuts in order, each with a `position` and an `outcome`. That's `:upheld` if it's a vote for a final cut, `:overruled` if it was freed and not paired, and otherwise `:outvoted` |
-| `open_disputes` | The disputes among the candidates that no ruling covers, made and ranked as above, except that a candidate's reach stops short of the first covered position on each side. Each also has `standing_cuts`, the positions of the final cuts inside it |
+| `open_disputes` | The disputes among the candidates that no ruling covers. They're made as above, but a candidate's reach stops short of the first covered position on each side. Each also has `standing_cuts`, the positions of the final cuts inside it |
 
-`settle` fails with a `Problem` if a stretch goes outside the list or covers no position, if a ruling repeats a cut or has one that it doesn't cover, or if two rulings cover the same position, even where they agree. The `Problem` gives the index of the ruling at fault, or of both. So to change a decision, replace its ruling.
+Confirming a standing cut makes it a ruled one, and pairs its votes afresh. So a cut that was upheld can become overruled, though no final cut moves.
 
-### Siding with one division
-`side_with(division, stretch)` gives the ruling that one division had a stretch right, where `division` is its index, counting from 0. The ruling has a cut for each of that division's votes for the candidates that the stretch covers, in order. If the stretch covers all those votes, each cut is where the division made it. So `agreed.side_with(1, Stretch { start: 28, end: 33 })` has Ben's 31, though the candidate is at 30. A cut inside the stretch is left out if its candidate isn't covered. It's an ordinary `Ruling`, which you can read, edit and settle with any others.
+### Siding with a division
+`side_with(division, stretch)` gives an ordinary `Ruling`, that the division at that index had the stretch right. It has a cut for each of that division's votes for the covered candidates, in order. So a cut inside the stretch is left out if its candidate isn't covered.
 
-Near an edge, the stretch may cover a candidate but not the division's vote for it. That cut moves just inside, and pushes its neighbors along only as far as it must: each is at the covered position nearest to its vote that leaves a covered position for every cut before it and after it. With a tolerance of 1, [9], [10] and [10, 11] dispute 9..13, and siding with the first there gives [10]. Once that's settled, the 9 is upheld, as a vote for 10.
+If the stretch covers all those votes, each cut is where the division made it. Otherwise each is at the covered position nearest to its vote that leaves a covered position for every cut before and after it. With a tolerance of 1, [9], [10] and [10, 11] dispute 9..13, and siding with the first there gives [10].
 
-`side_with` only fails with a `Problem` if there's no such division, or if the stretch goes outside the list or covers no position.
+### What's refused
+| This call | Fails with a `Problem` for |
+|-|-|
+| `Division` | A negative length, or a cut that's repeated or isn't between two items |
+| `compare` | A negative tolerance, or divisions of different lengths |
+| `consensus` | The same, no divisions, or a `min_support` that isn't from 1 to their number |
+| `settle` | A stretch that goes outside the list or covers no position, a cut that its ruling repeats or doesn't cover, or two rulings that cover the same position, even where they agree. It gives the index of the ruling at fault, or of both |
+| `side_with` | An index with no division, or a stretch that goes outside the list or covers no position |
+
+`Fraction(numerator, denominator)` panics if the first is negative or the second isn't positive.
 
 ## Speed
-With a small tolerance, comparing two divisions of a million cuts took 0.2 s. A consensus of a million cuts took 1 to 3 s, whether they came from ten divisions or a thousand. Settling such a consensus took 0.1 to 0.3 s, with no rulings, one for each dispute or one for the whole list. Siding only looks at that division's own cuts, so siding with each of 1,000 people in turn, on a stretch of 900,000 cuts, took under 0.01 s in all.
+With a small tolerance, comparing two divisions of a million cuts took 0.2 s. A consensus of a million cuts took 1 to 3 s, from ten divisions or a thousand, and settling it took 0.1 to 0.3 s. Siding with each of 1,000 people in turn, on a stretch of 900,000 cuts, took under 0.01 s in all.
 
-Memory is linear, but time also grows with the number of cuts within one tolerance of each other, and can be quadratic. Two clumps of 50,000 cuts, all within the tolerance, took 7 s to compare, and a consensus of three clumps of 8,000 took 18 s. So a crowd is slow with a wide tolerance: 1,000 people who each marked 1,000 scenes, up to a tolerance of 500 off, took over two minutes.
+Memory is linear, but time can be quadratic in the number of cuts within one tolerance of each other. Two clumps of 50,000 cuts, all within the tolerance, took 7 s to compare, and a consensus of three clumps of 8,000 took 18 s. A consensus of 1,000 people who each marked 1,000 scenes, up to a tolerance of 500 off, took over two minutes.
 
 ## What's proved
+These hold for every input. The claims are in the code and the laws in laws/, in the files named here. The lemmas behind them are in proofs/.
+
+Each call refuses just the inputs in the table above, and `compare`, `consensus`, `settle` and `side_with` never loop forever. Those claims are on the functions themselves.
+
 Divisions and comparisons:
-- A division is made exactly when its input is valid, and its pieces cover the list and meet at its cuts. `compare` and `consensus` refuse only the inputs above, and never loop forever.
-- Cuts are paired in order, at most once, and never beyond the tolerance.
-- Of all such pairings, the one given has the most matches, then the least total distance, and then the most exact matches.
-- Every cut is reported exactly once: in `exact()`, in `near_misses()`, or as missed or extra.
-- Each missed or extra cut is in exactly one difference, which runs between neighboring pairs or to an end of the list. The counts of splits, merges and recuts are as defined above.
-- Each score is exactly its ratio. `agreement()` is perfect just when nothing is missed or extra, and `exact_agreement()` just when every cut is exact.
-- Every `Fraction` is in lowest terms, and `==` and `is_less_than` compare values exactly.
-- Swapping the inputs pairs the same cuts. It exchanges missed with extra cuts, the count of splits with that of merges, and `precision()` with `recall()`. It keeps the other counts, the total distance and both agreements.
+- A division's pieces cover the list and meet at its cuts (division.stet).
+- Cuts are paired in order, at most once, and never beyond the tolerance. No other such pairing is better by the rule above (comparison.stet).
+- Every cut is reported exactly once: as exact, as a near miss, or as missed or extra (laws/comparison.stet).
+- Each missed or extra cut is in exactly one difference, and the differences and counts are as defined above (differences.stet).
+- Each score is exactly its ratio. `agreement()` is perfect just when nothing is missed or extra, and `exact_agreement()` just when every cut is exact (scores.stet).
+- Fractions are in lowest terms, and are compared exactly (scores.stet, laws/scores.stet).
+- Swapping the inputs pairs the same cuts. It exchanges missed with extra, the count of splits with that of merges, and precision with recall. It keeps the other counts, the distance and both agreements (laws/comparison.stet).
 
 A consensus:
-- Every cut is a vote for exactly one candidate, within the tolerance, and no division votes twice for one. Someone cut at each candidate's position. `accepted()` and `division()` have exactly the candidates with at least `min_support` votes.
-- The strongest firm position is always taken first, or the strongest of all if none is firm. It gets each division's nearest unused cut within the tolerance. turns.stet states this in full, with the ties.
-- If more than half of the divisions, and at least `min_support`, cut at exactly one position, a cut is accepted there, or at another such position within the tolerance.
-- If everyone cut at exactly the same position, it's accepted there, with all their votes.
-- If `min_support` divisions have a cut within the tolerance of someone's cut, then there's an accepted cut at most twice the tolerance from it. Two such cuts may end up as one accepted cut.
-- The rejected candidates' votes couldn't be regrouped to give another candidate `min_support`.
-- Listing the divisions in another order only renumbers the votes, and otherwise gives the same candidates and disputes.
-- Up to a bare majority, `min_support` only decides which candidates are accepted. It changes neither the candidates nor the disputes' stretches, disagreements and order.
+- Every cut is a vote for exactly one candidate. The candidates are chosen, given their votes and accepted as above, ties included (consensus.stet, in the terms of turns.stet).
+- A cut that everyone made exactly is accepted there, with all their votes. One that's firm at the start is accepted there, or at another such position within the tolerance (laws/consensus.stet).
+- If `min_support` divisions have a cut within the tolerance of someone's cut, a cut is accepted at most twice the tolerance from it, though two such cuts may become one. The rejected candidates' votes couldn't be regrouped to give another candidate enough support (laws/consensus.stet).
+- Reordering the divisions only renumbers the votes. Up to a bare majority, `min_support` changes neither the candidates nor the disputes (laws/consensus.stet).
+- The disputes have the stretches, disagreements and order given above. They don't overlap, and each lists just the contested candidates inside it, with none left out (disputes.stet).
+- Every dispute has a cut that one division made and another didn't (laws/disputes.stet).
 
-Disputes:
-- Every contested candidate, which is one that not everyone supports, lies inside a dispute. A dispute lists just the contested candidates inside it, and its `disagreements` is counted as above.
-- A position is inside a dispute just when it's within the tolerance of a contested candidate, and neighboring such positions are in the same dispute. Disputes don't overlap, and they stay inside the list.
-- Every dispute has a cut that one division made and another didn't.
-- The most disputed comes first, and ties are in the order of the list.
-
-A settlement:
-- `settle` refuses just the rulings above, and never loops forever.
-- The final cuts are exactly the rulings' cuts and the accepted candidates that no ruling covers, in order. A voted cut has its candidate's votes, and a ruled one has just the freed votes that `compare` would pair with it.
+A settlement (the first in settlement.stet, and the rest in laws/settlement.stet):
+- The final cuts and their votes, the accounts and the open disputes are as defined above. An open dispute holds no covered position.
 - A ruling has the last word on the positions that it covers. Adding one changes no final cut elsewhere, nor its votes.
-- Each division's account lists each of its cuts once, in order, with the outcome defined above. A cut is outvoted just when its candidate is neither covered nor accepted. No cut is a vote for two final cuts, or for one beyond the tolerance.
-- Every contested candidate is either covered or in exactly one open dispute. The open disputes and their standing cuts are as the table above says, and hold no covered position.
-- Confirming every open dispute, by a ruling with its standing cuts, is never refused, leaves none open and moves no cut. It does pair the votes afresh, so a cut that was upheld can become overruled.
+- Each account lists each of its division's cuts once. A cut is outvoted just when its candidate is neither covered nor accepted. No cut is a vote for two final cuts, or for one beyond the tolerance.
+- Every contested candidate is either covered or in exactly one open dispute.
 - With no rulings, the division and the disputes are the consensus's own. The order of the rulings changes nothing.
+- Confirming every open dispute is never refused, leaves none open and moves no cut.
 
-Siding with a division:
-- `side_with` refuses just the calls above, and never loops forever. It never refuses to side with a division on a dispute, open ones included.
-- Its ruling is for the given stretch, and `settle` only refuses it if it overlaps another. One on an open dispute overlaps none of the rulings that left it open.
-- The ruling has one cut for each vote that the division gave to a covered candidate, and no other. They're in order, and each is placed as above, within the tolerance of its vote. If all those votes are covered, none moves.
-- Once it's settled, along with any others, each of its cuts is final and ruled. The vote that gave a cut is counted for it, and is upheld in the division's account. Only another ruling can overrule that division.
+Siding with a division (the first in siding.stet, and the rest in laws/siding.stet):
+- The ruling is for the given stretch, and has just the cuts given above. `settle` only refuses it if it overlaps another.
+- Siding on a dispute, open or not, is never refused. A ruling on an open one overlaps none of the rulings that left it open.
+- Each cut is within the tolerance of its vote, and none moves if all the votes are covered.
+- Once the ruling is settled, each of its cuts is final and ruled, and the vote that gave it is upheld for it. Only another ruling can overrule that division.
 
-### Where the proofs stop
-The proofs don't rule out a panic, since some indexes and sums are only checked at run time, and they don't limit time or memory. They take Stet's own collections and sorts as given. `Fraction(numerator, denominator)` panics if the first is negative or the second isn't positive.
+The proofs don't rule out a panic, since some indexes and sums are only checked at run time, and they don't limit time or memory. They take Stet's own collections and sorts as given.
 
 ## What's only tested
 - Nothing overflows at the largest positions and tolerance, and a million cuts a side get the right answer.
 - Sharing the same cuts among thousands of divisions doesn't make a consensus much slower.
-- Settling takes seconds at most for 100,000 rulings, or for one ruling of 100,000 cuts over as many divisions.
-- Siding with a division on each of 100,000 disputes, and settling them all, takes seconds at most.
-- So does siding with each of up to 100,000 divisions in turn on the whole list, whether or not they mark the same scenes.
+- Settling takes seconds at most for 100,000 rulings, or for one ruling of 100,000 cuts over as many divisions. So does siding with a division on each of 100,000 disputes, or with each of 100,000 divisions on the whole list.
 - The order of the cuts within a ruling changes nothing.
 - Pairing out of order would give no more matches and no less distance.
 - Supporters times the other divisions is the number of pairs of divisions that disagree.
-- Which `Problem` a refusal gives and which ruling it names, the text of a `Problem` or a `Fraction`, and `to_float`.
+- Each refusal gives the right `Problem`, and names the right ruling.
+- The text of a `Problem` or a `Fraction` is right, and so is `to_float`.
+- The program above prints what's shown.
