@@ -21,7 +21,6 @@ fn Consensus.ruled_cuts(self, ruling: Ruling) -> List<FinalCut> {
 
     freed = @own_votes_within(division, ruling.stretch)
     pairs = pairing.best_pairs_for_few(freed, ruling.cuts, @tolerance)
-    prove pairs == @freed_pairs(division, ruling.stretch, ruling.cuts)
     spec before = cuts
     add_votes(edit cuts, division, pairs)
     proof division_is_done(

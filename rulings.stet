@@ -41,8 +41,6 @@ fn SortedRulings.new(rulings: [Ruling], length: Int) -> SortedRulings fails Prob
 
   items = order.map(index => Ruling { ..rulings[index], cuts: rulings[index].cuts.sorted() })
 
-  prove every ruling in items { ruling.is_well_formed() and is_rising(ruling.cuts) }
-
   SortedRulings { items }
 }
 
@@ -77,8 +75,7 @@ fn SortedRulings.covered_positions(self, candidates: [Candidate]) -> List<Int> {
 
   var covered = List<Int>(), passed = 0
   for at, candidate in candidates {
-    invariant covered
-      == positions_of(candidates[..at]).filter(position => is_covered(position, @items))
+    // A ruling that was passed can cover no later candidate.
     invariant 0 <= passed <= @items.size and every k in 0..passed {
       at > 0 and @items[k].stretch.end <= candidates[at - 1].position
     }

@@ -76,6 +76,7 @@ fn Consensus.final_cuts(self, rulings: SortedRulings) -> List<FinalCut> {
 
   prove @are_final_so_far(cuts, rulings, 0)
   for at, ruling in rulings.items {
+    // It has the voted cuts and those of the earlier rulings, in no order yet.
     invariant @are_final_so_far(cuts, rulings, at)
 
     ruled = @ruled_cuts(ruling)
@@ -83,9 +84,7 @@ fn Consensus.final_cuts(self, rulings: SortedRulings) -> List<FinalCut> {
     cuts.append(ruled)
   }
 
-  spec unsorted = cuts
   cuts.sort_by_int(cut => cut.position)
-  proof sorted_cuts_are_final(self, unsorted, cuts, rulings)
   cuts
 }
 

@@ -20,14 +20,12 @@ pub type UnusedCuts {
   pub readonly lists: ProofOnly<List<List<Int>>>,
 }
   claim @tolerance >= 0 and holds(@sets, @lists) and @index.has_cuts_of(@lists)
-  claim every cuts in @lists { cuts.size <= Size.max_items() }
 
 pub fn UnusedCuts.new(divisions: [List<Int>], tolerance: Int) -> UnusedCuts {
   proved require tolerance >= 0
   claim result.lists == divisions and result.tolerance == tolerance
 
   sets = divisions.map(cuts => set_of(cuts))
-  prove holds(sets, divisions)
   UnusedCuts { tolerance, sets, index: CutIndex(divisions), lists: proof_only(divisions) }
 }
 
@@ -90,7 +88,6 @@ fn UnusedCuts.gather(self, voters: [Int], position: Int) -> Candidate {
     }
   }
 
-  proof gathered_are_all(votes, @sets, @lists, position, @tolerance)
   Candidate { position, votes }
 }
 

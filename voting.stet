@@ -81,6 +81,8 @@ fn take_turns(divisions: [List<Int>], tolerance: Int, quorum: Int) -> List<Candi
     invariant took_turns(chosen, divisions, tolerance, quorum)
     invariant unused.tolerance == tolerance
       and unused.lists == unused_after(chosen, divisions, tolerance)
+
+    // Every unused cut has a rank in the queue, which is at least as good as its true one.
     invariant is_queue_for(queue.items(), unused.lists, tolerance, quorum)
     decreases queue.size
 

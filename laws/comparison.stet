@@ -52,7 +52,6 @@ pub proof fn swapping_keeps_the_scores(a: Division, b: Division, tolerance: Int)
 
   if compare(a, b, tolerance) returns forward and compare(b, a, tolerance) returns backward {
     pairing.plain_is_symmetric(a.cuts, b.cuts, tolerance, a.cuts.size, b.cuts.size)
-    mirrors_are_worth_the_same(forward.pairs, backward.pairs)
     prove forward.exact().size == forward.pairs.count(pair => pair.first == pair.second)
     prove backward.exact().size == backward.pairs.count(pair => pair.first == pair.second)
     prove forward.exact().size == backward.exact().size

@@ -126,6 +126,13 @@ pub proof fn no_other_cut_could_be_accepted(
           if candidate.votes.size >= min_support { found.accepted().has(candidate) }
         }
 
+        // So none of the accepted candidates took a spare cut.
+        prove every candidate in taken {
+          candidate.votes.size < min_support or every vote in candidate.votes {
+            not (0 <= vote.division < spare.size and spare[vote.division].has(vote.position))
+          }
+        }
+
         spare_cuts_stay(taken, all, spare, cut, tolerance, quorum, min_support)
         prove is_unused(unused_after(taken, all, tolerance), cut)
       }

@@ -54,8 +54,6 @@ pub proof fn every_cut_is_accounted_for(
   if consensus(divisions, tolerance, min_support) returns found {
     prove every index, division in divisions { found.own_cuts(index) == division.cuts } by {
       prove cuts_of(divisions)[index] == division.cuts
-      prove every cut in division.cuts { is_counted(found.candidates, index, cut) }
-
       prove every cut in found.own_cuts(index) { division.cuts.has(cut) } by {
         prove is_counted(found.candidates, index, cut)
       }

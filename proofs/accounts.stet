@@ -21,10 +21,6 @@ proof fn sorted_entries_are_the_cuts(
     every i in 0..j { unsorted[i].position != unsorted[j].position }
   }
 
-  prove every j in 0..account.size {
-    every i in 0..j { account[i].position < account[j].position }
-  }
-
   prove every cut in found.own_cuts(division) {
     any entry in unsorted { entry.position == cut }
   }

@@ -97,11 +97,8 @@ proof fn shared_cut_stays(
     shared_cut_stays(earlier, divisions, cut, tolerance, quorum)
     if not has_unanimous(earlier, cut, divisions.size) {
       prove every cuts in unused { vote_from(cuts, cut, tolerance) == cut }
-      prove support_for(unused, cut, tolerance) == unused.size
       prove distance_to(unused, cut, tolerance) == 0
       voting.votes_make_standing(last.votes, unused, last.position, tolerance)
-      prove is_unused(unused, cut)
-      prove makers(unused, cut) == unused.size
       prove not is_ahead(
         standing(unused, cut, tolerance, quorum),
         standing(unused, last.position, tolerance, quorum),

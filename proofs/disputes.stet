@@ -52,20 +52,6 @@ proof fn doubt_grows(found: Consensus, at: Int, rulings: [Ruling]) {
   }
 }
 
-proof fn dispute_is_untouched(found: Consensus, dispute: Dispute, at: Int, rulings: [Ruling]) {
-  require 0 <= at < found.candidates.size,
-    found.is_dispute(dispute, found.candidates[..at], rulings)
-  require not found.is_contested(found.candidates[at])
-    or is_covered(found.candidates[at].position, rulings)
-    or (dispute.stretch.end <= found.candidates[at].position
-      and not found.reaches(found.candidates[at], dispute.stretch.end, rulings))
-  claim found.is_dispute(dispute, found.candidates[..at + 1], rulings)
-
-  if dispute.stretch.holds(found.candidates[at].position) {
-    prove found.is_in_doubt(found.candidates[at].position, found.candidates[..at], rulings)
-  }
-}
-
 // A later candidate's reach neither starts nor ends before an earlier dispute does.
 proof fn reach_moves_on(
   found: Consensus,
@@ -99,35 +85,10 @@ proof fn far_cut_starts_another(
   require after[before.size].disagreements == found.weight(found.candidates[at])
   claim found.are_disputes_so_far(after, at + 1, rulings)
 
-  doubt_grows(found, at, rulings)
-
   filter_none(
     found.candidates[..at],
     candidate => found.is_contested(candidate) and reach.holds(candidate.position),
   )
-}
-
-// If no position from `from` on is in doubt yet, the reach holds no earlier contested candidate
-// there.
-proof fn none_lie_past(found: Consensus, at: Int, from: Int, reach: Stretch, rulings: [Ruling]) {
-  require found.has_reach(at, reach, rulings), reach.start <= from
-  require every position: Int {
-    if found.is_in_doubt(position, found.candidates[..at], rulings) { position < from }
-  }
-
-  claim every candidate in found.candidates[..at] {
-    if found.is_contested(candidate) {
-      candidate.position < from or candidate.position <= reach.start
-    }
-  }
-
-  prove every candidate in found.candidates[..at] {
-    if found.is_contested(candidate) and reach.start < candidate.position {
-      candidate.position < from
-    }
-  } by {
-    prove found.reaches(found.candidates[at], candidate.position, rulings)
-  }
 }
 
 proof fn close_cut_joins_the_last(
@@ -147,16 +108,8 @@ proof fn close_cut_joins_the_last(
   last = before[before.size - 1]
   doubt_grows(found, at, rulings)
   reach_moves_on(found, last, at, reach, rulings)
-  prove every dispute in before[..before.size - 1] {
-    found.is_dispute(dispute, found.candidates[..at + 1], rulings)
-  } by {
-    dispute_is_untouched(found, dispute, at, rulings)
-  }
-
-  prove found.candidates[..at + 1] == found.candidates[..at] + [found.candidates[at]]
 
   joined = Stretch { start: last.stretch.start, end: reach.end }
-  none_lie_past(found, at, last.stretch.end, reach, rulings)
   filter_same(
     found.candidates[..at],
     candidate => found.is_contested(candidate) and last.stretch.holds(candidate.position),
@@ -213,11 +166,8 @@ proof fn twin_is_found(one: Consensus, other: Consensus, dispute: Dispute, their
   require dispute.disagreements > 0, one.is_dispute(dispute, one.candidates, [])
   claim any twin in theirs { is_same_dispute(dispute, twin) }
 
-  prove dispute.candidates.size > 0
-
   cut = dispute.candidates[0].position
   prove one.candidates.has(dispute.candidates[0]) and one.is_contested(dispute.candidates[0])
-  prove is_inside_one(theirs, cut)
   prove every position: Int {
     one.is_in_doubt(position, one.candidates, [])
       == other.is_in_doubt(position, other.candidates, [])
@@ -228,9 +178,7 @@ proof fn twin_is_found(one: Consensus, other: Consensus, dispute: Dispute, their
       and not one.is_in_doubt(dispute.stretch.end, one.candidates, [])
     prove not other.is_in_doubt(twin.stretch.start, other.candidates, [])
       and not other.is_in_doubt(twin.stretch.end, other.candidates, [])
-    prove twin.stretch == dispute.stretch
     same_are_contested(one, other, one.candidates, other.candidates, dispute.stretch)
-    prove is_same_dispute(dispute, twin)
   }
 }
 

@@ -14,14 +14,6 @@ proof fn absent_divisions_have_no_pairs(found: Consensus, ruling: Ruling, voters
   claim every division in 0..found.division_count {
     voters.has(division) or found.freed_pairs(division, ruling.stretch, ruling.cuts).size == 0
   }
-
-  prove every division in 0..found.division_count {
-    if not voters.has(division) {
-      found.freed_pairs(division, ruling.stretch, ruling.cuts).size == 0
-    }
-  } by {
-    rising_lists_are_equal([], found.freed_cuts(division, ruling.stretch))
-  }
 }
 
 // Whether these are the ruling's cuts, with the votes of the first `count` divisions.

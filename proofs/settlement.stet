@@ -49,22 +49,6 @@ proof fn ruled_cuts_are_new(
   claim found.are_final_so_far(cuts + ruled, rulings, at + 1)
 }
 
-proof fn sorted_cuts_are_final(
-  found: Consensus,
-  unsorted: [FinalCut],
-  cuts: [FinalCut],
-  rulings: SortedRulings,
-) {
-  require found.are_final_so_far(unsorted, rulings, rulings.items.size),
-    is_permutation(cuts, unsorted)
-  require every j in 0..cuts.size {
-    every i in 0..j { cuts[i].position <= cuts[j].position }
-  }
-
-  claim are_in_order(cuts) and every cut in cuts { 0 < cut.position < found.length }
-  claim found.are_final_cuts(cuts, rulings.items)
-}
-
 proof fn order_keeps_the_cover(sorted: SortedRulings, rulings: [Ruling]) {
   require sorted.are_made_of(rulings)
   claim every position: Int {
@@ -262,14 +246,6 @@ proof fn open_disputes_are_clear(
     if found.is_contested(candidate) and not is_covered(candidate.position, rulings) {
       any open in disputes { open.stretch.holds(candidate.position) }
     }
-  }
-
-  prove every open in disputes {
-    every position: Int {
-      if open.stretch.holds(position) { not is_covered(position, rulings) }
-    }
-  } by {
-    prove found.is_in_doubt(position, found.candidates, rulings)
   }
 }
 

@@ -93,15 +93,10 @@ proof fn a_sided_cut_keeps_its_vote(
   claim has_ruled_vote(cuts, sided.cuts[at], division, votes[at])
 
   position = sided.cuts[at]
-  rising_is_sorted(sided.cuts)
   sided_cuts_are_close(found, division, sided)
   pairing.close_lists_pair_in_order(votes, sided.cuts, found.tolerance, votes.size)
   prove sided.stretch.holds(position) and has_cut_at(cuts, position)
   prove every twin in rulings {
     if twin.stretch.holds(position) { twin == sided }
-  }
-
-  if cuts.first_where(cut => cut.position == position) is some(cut) {
-    prove found.is_ruled(cut, sided.stretch, sided.cuts)
   }
 }

@@ -51,34 +51,6 @@ spec fn are_gathered(
     }
 }
 
-proof fn gathered_are_all(
-  votes: [Vote],
-  sets: [CutSet],
-  unused: [List<Int>],
-  position: Int,
-  tolerance: Int,
-) {
-  require holds(sets, unused), are_gathered(votes, sets, sets.size, position, tolerance)
-  claim are_all_votes(votes, unused, position, tolerance)
-
-  // The set's nearest cut is in the list, and the list's is in the set, so they're the same.
-  prove every vote in votes {
-    vote_from(unused[vote.division], position, tolerance) == vote.position
-  } by {
-    prove unused[vote.division].has(vote.position)
-    if vote_from(unused[vote.division], position, tolerance) is some(cut) {
-      prove sets[vote.division].has(cut)
-    }
-  }
-
-  // So a division that can vote has voted.
-  prove every division, cuts in unused {
-    if vote_from(cuts, position, tolerance) is some(cut) { has_vote(votes, division, cut) }
-  } by {
-    if vote_from(cuts, position, tolerance) is some(cut) { prove sets[division].has(cut) }
-  }
-}
-
 spec fn are_without(sets: [CutSet], before: [CutSet], votes: [Vote]) -> Bool {
   are_valid(sets) and sets.size == before.size and every division in 0..sets.size {
     every cut: Int {

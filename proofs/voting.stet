@@ -83,8 +83,6 @@ proof fn requeuing_helps(
     < stale_count(before, unused, tolerance, quorum)
 
   prove after.has(fresh) and every other in rest { after.has(other) }
-  prove stale_count(after, unused, tolerance, quorum)
-    == stale_count(rest, unused, tolerance, quorum)
 }
 
 proof fn queue_outlasts_turn(
@@ -108,7 +106,6 @@ proof fn queue_outlasts_turn(
   prove every position: Int {
     if is_unused(after, position) { is_queued(queue, after, position, tolerance, quorum) }
   } by {
-    prove is_unused(unused, position) and position != taken
     no_turn_improves(unused, taken, position, tolerance)
   }
 }
